@@ -1,0 +1,16 @@
+# Notes
+
+## Open questions about the spec
+- **What does a leak cost?** The spec only says that it spills. If that were free, pouring would always be right and a gap would threaten nobody. So a leak loses the points that the pour would have won, and the pixels that it spills on are out of play.
+- **Does each stroke leave out a few pixels, or each player?** Each player, since an outline only "may" hide a gap. A side has a few gaps for the whole game, and needn't use them.
+- **What's an open edge?** The side that two pixels share, when neither is inked. Corners aren't edges, so a diagonal stroke holds paint.
+- **What stops the first pour, or the first leak, from taking the whole canvas?** Only a small region can be poured, and the canvas starts divided into panels by solid lines.
+
+## Rules that must always hold
+1. Paint reaches exactly the pixels that are connected to the pour by open edges.
+2. A gap is fixed when its stroke is drawn. It never moves, closes or appears later.
+3. The computer doesn't know my undiscovered gaps, and I'm not shown its gaps until the game is over.
+4. A pour scores its region if it holds, and never if it leaks.
+5. Nobody paints or draws over a fill.
+6. A move that's refused costs me nothing.
+7. The final picture shows every fill and every hole.
