@@ -1,0 +1,5 @@
+#!/bin/sh
+set -eu
+
+"$PROGRAM" > out
+grep -q 'One Missing Pixel' out
