@@ -1,0 +1,114 @@
+// Finds where paint goes.
+import ./grid { Mask, Pixel, pixel_count, share_edge }
+
+// Each step of a path crosses an edge onto an open pixel.
+pub spec fn is_path(open: Mask, path: [Pixel]) -> Bool {
+  every i in 1..path.size { share_edge(path[i - 1], path[i]) and open[path[i]] }
+}
+
+pub spec fn leads(open: Mask, path: [Pixel], from: Pixel, to: Pixel) -> Bool {
+  path.size > 0 and path[0] == from and path[path.size - 1] == to and is_path(open, path)
+}
+
+pub spec data Route { path: List<Pixel> }
+
+pub spec fn connected(open: Mask, from: Pixel, to: Pixel) -> Bool {
+  opaque
+  any route: Route { leads(open, route.path, from, to) }
+}
+
+// No edge leads from a pixel that's inside to an open one that's outside.
+pub spec fn is_sealed(open: Mask, inside: Mask) -> Bool {
+  every a: Pixel, b: Pixel {
+    if inside[a] and share_edge(a, b) and open[b] { inside[b] }
+  }
+}
+
+// Returns `start` and the pixels that paint poured there would reach, nearest first.
+pub fn flood(open: Mask, start: Pixel) -> List<Pixel> {
+  claim every pixel: Pixel { result.has(pixel) == connected(open, start, pixel) }
+  claim every i in 0..result.size, j in 0..i { result[i] != result[j] }
+
+  var reached: List<Pixel> = [start], is_reached: Mask = [false; pixel_count], done = 0
+  is_reached[start] = true
+  proof connects_to_itself(open, start)
+  while done < reached.size {
+    invariant 0 <= done <= reached.size and is_reached[start]
+    invariant every pixel: Pixel { is_reached[pixel] == reached.has(pixel) }
+    invariant every pixel in reached { connected(open, start, pixel) }
+    invariant every i in 0..reached.size, j in 0..i { reached[i] != reached[j] }
+    invariant every i in 0..done, b: Pixel {
+      if share_edge(reached[i], b) and open[b] { is_reached[b] }
+    }
+
+    here = reached[done]
+    around = grid.neighbors(here)
+    for at, neighbor in around {
+      invariant done < reached.size and reached[done] == here and is_reached[start]
+      invariant every pixel: Pixel { is_reached[pixel] == reached.has(pixel) }
+      invariant every pixel in reached { connected(open, start, pixel) }
+      invariant every i in 0..reached.size, j in 0..i { reached[i] != reached[j] }
+      invariant every i in 0..done, b: Pixel {
+        if share_edge(reached[i], b) and open[b] { is_reached[b] }
+      }
+
+      invariant every i in 0..at {
+        if around[i] is some(b) and open[b] { is_reached[b] }
+      }
+
+      if neighbor is some(next) and open[next] and not is_reached[next] {
+        proof connects_one_further(open, start, here, next)
+        is_reached[next] = true
+        reached.push(next)
+      }
+    }
+
+    done += 1
+  }
+
+  proof stays_inside(open, is_reached, start)
+  reached
+}
+
+// Paint that's poured inside a sealed set of pixels never leaves it.
+pub proof fn stays_inside(open: Mask, inside: Mask, start: Pixel) {
+  require is_sealed(open, inside), inside[start]
+  claim every pixel: Pixel {
+    if connected(open, start, pixel) { inside[pixel] }
+  }
+
+  prove every route: Route, pixel: Pixel {
+    if leads(open, route.path, start, pixel) { inside[pixel] }
+  } by {
+    path_stays_inside(open, inside, route.path, route.path.size - 1)
+  }
+}
+
+proof fn path_stays_inside(open: Mask, inside: Mask, path: [Pixel], at: Int) {
+  require is_sealed(open, inside), is_path(open, path), 0 <= at < path.size, inside[path[0]]
+  claim inside[path[at]]
+
+  if at > 0 { path_stays_inside(open, inside, path, at - 1) }
+}
+
+proof fn follows(open: Mask, route: Route, from: Pixel, to: Pixel) {
+  require leads(open, route.path, from, to)
+  claim connected(open, from, to)
+}
+
+pub proof fn connects_to_itself(open: Mask, start: Pixel) {
+  claim connected(open, start, start)
+
+  follows(open, Route { path: [start] }, start, start)
+}
+
+pub proof fn connects_one_further(open: Mask, start: Pixel, here: Pixel, next: Pixel) {
+  require connected(open, start, here), share_edge(here, next), open[next]
+  claim connected(open, start, next)
+
+  prove every route: Route {
+    if leads(open, route.path, start, here) { connected(open, start, next) }
+  } by {
+    follows(open, Route { path: route.path + [next] }, start, next)
+  }
+}
