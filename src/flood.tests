@@ -1,6 +1,5 @@
 import random
-
-fn pixel(name: Str) -> Pixel { grid.pixel_named(name) else panic("no such pixel") }
+import ./helpers { pixel }
 
 fn open_except(walls: Str) -> Mask {
   var open: Mask = [true; pixel_count]

@@ -1,0 +1,14 @@
+// The reasons why the rules may refuse a move.
+import ./grid { Pixel, name_of }
+import ./limits
+
+pub type Refusal = not_straight | too_long(Int) | taken(Pixel) | gap_off_stroke(Pixel)
+
+pub fn Refusal.message(self) -> Text {
+  match self {
+    :not_straight => "A stroke has to follow a row, a column or a diagonal."
+    :too_long(size) => "That's {size} pixels, and a stroke has at most {limits.max_stroke_size}."
+    :taken(pixel) => "{name_of(pixel)} isn't blank."
+    :gap_off_stroke(pixel) => "{name_of(pixel)} isn't on that stroke, so it can't be its gap."
+  }
+}

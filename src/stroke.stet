@@ -1,0 +1,25 @@
+// A short, straight line of pixels, as both sides see it. It says nothing about gaps.
+import ./grid { Pixel, column_of, row_of }
+import ./limits
+import ./refusal { Refusal }
+
+pub type Stroke { pub readonly pixels: List<Pixel> }
+  claim 1 <= @pixels.size <= limits.max_stroke_size
+
+// Returns the stroke that has these two ends.
+pub fn Stroke.new(from: Pixel, to: Pixel) -> Stroke {
+  across = column_of(to) - column_of(from)
+  down = row_of(to) - row_of(from)
+  if across != 0 and down != 0 and across.abs() != down.abs() { fail Refusal.not_straight }
+  size = max(across.abs(), down.abs()) + 1
+  if size > limits.max_stroke_size { fail Refusal.too_long(size) }
+
+  step = down.sign() * grid.width + across.sign()
+  Stroke { pixels: List.filled_by(size, at => Pixel(from + at * step)) }
+}
+
+// Returns its ends, as in "a4 to d1".
+pub fn Stroke.name(self) -> Text {
+  first = grid.name_of(@pixels[0])
+  if @pixels.size == 1 { first } else { "{first} to {grid.name_of(@pixels[@pixels.size - 1])}" }
+}
