@@ -1,6 +1,9 @@
-// The shared canvas, and what drawing does to it.
+// The shared canvas, and what drawing and pouring do to it.
+import arrays
 import random
-import ./grid { Mask, Pixel, pixel_count }
+import ./flood { connected, connects_one_further, flood, stays_inside }
+import ./grid { Mask, Pixel, pixel_count, share_edge }
+import ./limits
 import ./refusal { Refusal }
 import ./stroke { Stroke }
 
@@ -13,13 +16,39 @@ pub fn Side.other(self) -> Side {
 // What a pixel is made of. The frame divides the canvas into panels, and has no gaps.
 pub type Ground = blank | frame | ink(Side) | gap(Side)
 
-pub type Canvas { pub readonly ground: [Ground; pixel_count] }
-  claim every method { keeps_lines(old self, self) }
+// Who poured the paint on a pixel, and whether that pour held.
+pub data Paint { side: Side, held: Bool }
+
+pub type Canvas {
+  pub readonly ground: [Ground; pixel_count],
+  pub readonly paint: [Paint?; pixel_count] = [none; pixel_count],
+}
+  claim every method { keeps_lines(old self, self) and keeps_paint(old self, self) }
+  // Paint is only on open pixels, and has already gone everywhere that it can.
+  claim every pixel: Pixel {
+    if @paint[pixel] is not none { lets_paint_in(@ground[pixel]) }
+  }
+  claim every a: Pixel, b: Pixel {
+    if @paint[a] is not none and share_edge(a, b) and lets_paint_in(@ground[b]) {
+      @paint[b] is not none
+    }
+  }
+
+pub spec fn lets_paint_in(ground: Ground) -> Bool { ground is :blank | :gap(_) }
 
 // Whatever has been drawn stays as it was drawn.
 pub spec fn keeps_lines(before: Canvas, after: Canvas) -> Bool {
   every pixel: Pixel {
     if before.ground[pixel] is not :blank { after.ground[pixel] == before.ground[pixel] }
+  }
+}
+
+// Nothing is ever painted or drawn over paint.
+pub spec fn keeps_paint(before: Canvas, after: Canvas) -> Bool {
+  every pixel: Pixel {
+    if before.paint[pixel] is not none {
+      after.paint[pixel] == before.paint[pixel] and after.ground[pixel] == before.ground[pixel]
+    }
   }
 }
 
@@ -47,8 +76,23 @@ pub fn Canvas.with_panels(edit rng: random.Rng) -> Canvas {
   Canvas(is_frame)
 }
 
-// Whether the pixel can be drawn on.
-pub fn Canvas.is_free(self, pixel: Pixel) -> Bool { @ground[pixel] is :blank }
+// Whether the pixel can be drawn on or poured at.
+pub fn Canvas.is_free(self, pixel: Pixel) -> Bool {
+  @ground[pixel] is :blank and @paint[pixel] is none
+}
+
+// Returns the pixels that would be open if no stroke had a gap.
+pub fn Canvas.blank_pixels(self) -> Mask {
+  claim every pixel: Pixel { result[pixel] == (@ground[pixel] is :blank) }
+
+  arrays.map(@ground, ground => ground is :blank)
+}
+
+pub fn Canvas.open_pixels(self) -> Mask {
+  claim every pixel: Pixel { result[pixel] == lets_paint_in(@ground[pixel]) }
+
+  arrays.map(@ground, ground => ground is :blank | :gap(_))
+}
 
 // Inks the stroke's pixels, apart from `gaps`.
 pub fn Canvas.draw(edit self, side: Side, drawn: Stroke, gaps: [Pixel]) {
@@ -56,6 +100,7 @@ pub fn Canvas.draw(edit self, side: Side, drawn: Stroke, gaps: [Pixel]) {
     == (drawn.pixels.all(pixel => (old self).is_free(pixel))
       and gaps.all(gap => drawn.pixels.has(gap)))
   claim if fails { self == old self }
+  claim @paint == old @paint
   claim if succeeds {
     every pixel: Pixel {
       @ground[pixel]
@@ -91,4 +136,84 @@ pub fn Canvas.draw(edit self, side: Side, drawn: Stroke, gaps: [Pixel]) {
 
     @ground[pixel] = if gaps.has(pixel) { :gap(side) } else { :ink(side) }
   }
+}
+
+// The stake is the size of the shape that the paint was poured into.
+pub data Pour { at: Pixel, stake: Int, held: Bool, reached: List<Pixel> }
+
+// A pour holds if it reaches no blank pixel outside its shape. It may still fill a gap that leads
+// nowhere.
+pub fn holds(blank: Mask, shape: [Pixel], reached: [Pixel]) -> Bool {
+  reached.all(pixel => not blank[pixel] or shape.has(pixel))
+}
+
+pub fn Canvas.pour(edit self, side: Side, at: Pixel) -> Pour {
+  spec open = (old @open_pixels())
+  spec blank = (old @blank_pixels())
+  claim succeeds == ((old self).is_free(at) and flood(blank, at).size <= limits.max_shape_size)
+  claim if fails { self == old self }
+  claim @ground == old @ground
+  claim if succeeds {
+    every pixel: Pixel {
+      result.reached.has(pixel) == connected(open, at, pixel)
+        and @paint[pixel]
+          == if connected(open, at, pixel) {
+            Paint { side, held: result.held }
+          } else {
+            (old self).paint[pixel]
+          }
+    }
+  }
+
+  claim if succeeds { result.at == at and result.stake == flood(blank, at).size }
+  claim if succeeds {
+    result.held == every pixel: Pixel {
+      if connected(open, at, pixel) and blank[pixel] { connected(blank, at, pixel) }
+    }
+  }
+
+  if not @is_free(at) { fail Refusal.taken(at) }
+  shape = flood(@blank_pixels(), at)
+  if shape.size > limits.max_shape_size { fail Refusal.too_large(at, shape.size) }
+
+  reached = flood(@open_pixels(), at)
+  held = holds(@blank_pixels(), shape, reached)
+  proof only_reaches_dry_pixels(self, at)
+  prove every a: Pixel, b: Pixel {
+    if connected(open, at, a) and share_edge(a, b) and open[b] { connected(open, at, b) }
+  } by {
+    connects_one_further(open, at, a, b)
+  }
+
+  for done, pixel in reached {
+    invariant @ground == old @ground
+    invariant every other: Pixel {
+      @paint[other]
+        == if reached[..done].has(other) { Paint { side, held } } else { (old self).paint[other] }
+    }
+
+    @paint[pixel] = Paint { side, held }
+  }
+
+  Pour { at, stake: shape.size, held, reached }
+}
+
+fn Canvas.dry_pixels(self) -> Mask {
+  claim every pixel: Pixel {
+    result[pixel] == (@paint[pixel] is none and lets_paint_in(@ground[pixel]))
+  }
+
+  open = @open_pixels()
+  arrays.filled_by(pixel => open[pixel] and @paint[pixel] is none)
+}
+
+proof fn only_reaches_dry_pixels(canvas: Canvas, at: Pixel) {
+  require canvas.is_free(at)
+  claim every pixel: Pixel {
+    if connected(canvas.open_pixels(), at, pixel) {
+      canvas.paint[pixel] is none and lets_paint_in(canvas.ground[pixel])
+    }
+  }
+
+  stays_inside(canvas.open_pixels(), canvas.dry_pixels(), at)
 }

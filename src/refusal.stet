@@ -2,7 +2,12 @@
 import ./grid { Pixel, name_of }
 import ./limits
 
-pub type Refusal = not_straight | too_long(Int) | taken(Pixel) | gap_off_stroke(Pixel)
+pub type Refusal =
+  | not_straight
+  | too_long(Int)
+  | taken(Pixel)
+  | gap_off_stroke(Pixel)
+  | too_large(Pixel, Int)
 
 pub fn Refusal.message(self) -> Text {
   match self {
@@ -10,5 +15,6 @@ pub fn Refusal.message(self) -> Text {
     :too_long(size) => "That's {size} pixels, and a stroke has at most {limits.max_stroke_size}."
     :taken(pixel) => "{name_of(pixel)} isn't blank."
     :gap_off_stroke(pixel) => "{name_of(pixel)} isn't on that stroke, so it can't be its gap."
+    :too_large(pixel, size) => "The region at {name_of(pixel)} has {size} pixels. Cut it down to {limits.max_shape_size} or fewer first."
   }
 }
