@@ -94,6 +94,10 @@ pub fn Canvas.open_pixels(self) -> Mask {
   arrays.map(@ground, ground => ground is :blank | :gap(_))
 }
 
+pub fn Canvas.gaps_left(self, side: Side) -> Int {
+  limits.gaps_per_side - @ground.count(ground => ground == :gap(side))
+}
+
 // Inks the stroke's pixels, apart from `gaps`.
 pub fn Canvas.draw(edit self, side: Side, drawn: Stroke, gaps: [Pixel]) {
   claim succeeds
@@ -138,8 +142,10 @@ pub fn Canvas.draw(edit self, side: Side, drawn: Stroke, gaps: [Pixel]) {
   }
 }
 
-// The stake is the size of the shape that the paint was poured into.
-pub data Pour { at: Pixel, stake: Int, held: Bool, reached: List<Pixel> }
+// The size of the shape that paint was poured into.
+pub type Stake = Int where 0 <= it <= limits.max_shape_size
+
+pub data Pour { at: Pixel, stake: Stake, held: Bool, reached: List<Pixel> }
 
 // A pour holds if it reaches no blank pixel outside its shape. It may still fill a gap that leads
 // nowhere.

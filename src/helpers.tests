@@ -1,4 +1,6 @@
 // Lets tests name pixels and strokes as a player would.
+import ./canvas { Canvas }
+import ./game { Game, Move }
 import ./grid { Pixel }
 import ./stroke { Stroke }
 
@@ -10,4 +12,16 @@ pub fn pixels(names: Str) -> List<Pixel> { names.words().map(pixel) }
 pub fn line(ends: Str) -> Stroke {
   [from, to] = pixels(ends) else panic("a stroke has two ends")
   Stroke(from, to)
+}
+
+// Returns a game on a canvas that has no panels.
+pub fn open_game() -> Game { Game(Canvas([false; grid.pixel_count])) }
+
+pub fn draw(ends: Str, gaps: Str = "") -> Move { :draw(line(ends), pixels(gaps)) }
+pub fn pour(at: Str) -> Move { :pour(pixel(at)) }
+
+pub fn game_after(moves: [Move]) -> Game {
+  var game = open_game()
+  for move in moves { _ = game.play(move) }
+  game
 }

@@ -8,6 +8,9 @@ pub type Refusal =
   | taken(Pixel)
   | gap_off_stroke(Pixel)
   | too_large(Pixel, Int)
+  | no_strokes_left
+  | too_many_gaps(Int)
+  | game_over
 
 pub fn Refusal.message(self) -> Text {
   match self {
@@ -16,5 +19,8 @@ pub fn Refusal.message(self) -> Text {
     :taken(pixel) => "{name_of(pixel)} isn't blank."
     :gap_off_stroke(pixel) => "{name_of(pixel)} isn't on that stroke, so it can't be its gap."
     :too_large(pixel, size) => "The region at {name_of(pixel)} has {size} pixels. Cut it down to {limits.max_shape_size} or fewer first."
+    :no_strokes_left => "You have no strokes left. You can still pour or pass."
+    :too_many_gaps(left) => "You have {left.with_noun("gap", "gaps")} left."
+    :game_over => "The game is over."
   }
 }
