@@ -98,6 +98,31 @@ pub fn Canvas.gaps_left(self, side: Side) -> Int {
   limits.gaps_per_side - @ground.count(ground => ground == :gap(side))
 }
 
+// A gap is its owner's secret until paint has found it.
+pub spec fn is_hidden_from(canvas: Canvas, pixel: Pixel, viewer: Side) -> Bool {
+  canvas.ground[pixel] is :gap(owner) and owner != viewer and canvas.paint[pixel] is none
+}
+
+// Returns the canvas with ink in place of the other side's secret gaps.
+pub fn Canvas.seen_by(self, viewer: Side) -> Canvas {
+  claim result.paint == @paint
+  claim every pixel: Pixel {
+    result.ground[pixel]
+      == if is_hidden_from(self, pixel, viewer) { :ink(viewer.other()) } else { @ground[pixel] }
+  }
+
+  rival = viewer.other()
+  ground: [Ground; pixel_count] = arrays.filled_by(pixel => {
+    if @ground[pixel] == :gap(rival) and @paint[pixel] is none {
+      :ink(rival)
+    } else {
+      @ground[pixel]
+    }
+  })
+
+  Canvas { ground, paint: @paint }
+}
+
 // Inks the stroke's pixels, apart from `gaps`.
 pub fn Canvas.draw(edit self, side: Side, drawn: Stroke, gaps: [Pixel]) {
   claim succeeds

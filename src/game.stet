@@ -1,5 +1,5 @@
 // The referee. It alone holds the real canvas, with both sides' gaps.
-import ./canvas { Canvas, Side, keeps_lines, keeps_paint }
+import ./canvas { Canvas, Side, is_hidden_from, keeps_lines, keeps_paint }
 import ./grid { Pixel }
 import ./history { Event, History, Turn }
 import ./refusal { Refusal }
@@ -20,6 +20,18 @@ pub fn Game.play(edit self, move: Move) -> Turn {
   claim if (old @history).is_over() { fails }
   claim if succeeds {
     result.side == (old @history).next_side() and @history.turns == (old @history).turns + [result]
+  }
+
+  // Whichever gaps a stroke has, the other side sees a solid line.
+  claim if succeeds and move is :draw(drawn, _) {
+    result.event == :drew(drawn) and every pixel: Pixel {
+      @canvas.seen_by(result.side.other()).ground[pixel]
+        == if drawn.pixels.has(pixel) {
+          :ink(result.side)
+        } else {
+          (old self).canvas.seen_by(result.side.other()).ground[pixel]
+        }
+    }
   }
 
   // Only a pour scores, and only for the side that poured.
@@ -53,4 +65,35 @@ pub fn Game.play(edit self, move: Move) -> Turn {
   turn = Turn { side, event }
   @history.turns.push(turn)
   turn
+}
+
+// All that one side knows. The computer plays from its view, and the screen is drawn from the
+// player's.
+pub data View { side: Side, canvas: Canvas, history: History }
+
+pub fn Game.view(self, side: Side) -> View {
+  View { side, canvas: @canvas.seen_by(side), history: @history }
+}
+
+// Returns the real canvas, once the game is over.
+pub fn Game.final_canvas(self) -> Canvas? {
+  claim result == if @history.is_over() { some(@canvas) } else { none }
+
+  if @history.is_over() { @canvas } else { none }
+}
+
+// The two games are the same, except for which dry pixels of the other side's strokes are gaps.
+pub spec fn differ_only_in_secrets(a: Game, b: Game, viewer: Side) -> Bool {
+  a.history == b.history and a.canvas.paint == b.canvas.paint and every pixel: Pixel {
+    a.canvas.ground[pixel] == b.canvas.ground[pixel]
+      or (is_hidden_from(a.canvas, pixel, viewer)
+        and b.canvas.ground[pixel] == :ink(viewer.other()))
+      or (is_hidden_from(b.canvas, pixel, viewer)
+        and a.canvas.ground[pixel] == :ink(viewer.other()))
+  }
+}
+
+pub proof fn views_keep_secrets(a: Game, b: Game, viewer: Side) {
+  require differ_only_in_secrets(a, b, viewer)
+  claim identical(a.view(viewer), b.view(viewer))
 }

@@ -1,4 +1,4 @@
-import ./helpers { draw, game_after, open_game, pour }
+import ./helpers { draw, game_after, open_game, pixel, pour }
 import ./limits
 
 fn scores(game: Game) -> (Int, Int) { (game.history.score(:player), game.history.score(:computer)) }
@@ -42,4 +42,19 @@ test "each side has its own gaps, and one that's named twice counts once" {
   expect game.play(draw("a5 f5", "a5 b5")) fails :too_many_gaps(1)
   _ = game.play(draw("a5 f5", "a5 a5"))
   expect game.play(draw("a7 f7", "a7")) fails :too_many_gaps(0)
+}
+
+test "a gap shows only to its owner, until paint finds it" {
+  var game = game_after([draw("a5 e1", "c3")])
+  expect game.view(:computer) == game_after([draw("a5 e1")]).view(:computer)
+  expect game.view(:player).canvas.ground[pixel("c3")] == :gap(:player)
+  _ = game.play(pour("a1"))
+  expect game.view(:computer).canvas.ground[pixel("c3")] == :gap(:player)
+}
+
+test "the real canvas is given out only at the end" {
+  var game = game_after([:pass, draw("a5 e1", "c3"), :pass])
+  expect game.final_canvas() is none
+  _ = game.play(:pass)
+  expect game.final_canvas()?.ground[pixel("c3")] == :gap(:computer)
 }
