@@ -1,7 +1,7 @@
 // The shared canvas, and what drawing and pouring do to it.
 import arrays
 import random
-import ./flood { connected, connects_one_further, flood, stays_inside }
+import ./flood { connected, connects_one_further, flood, regions, stays_inside }
 import ./grid { Mask, Pixel, pixel_count, share_edge }
 import ./limits
 import ./refusal { Refusal }
@@ -93,6 +93,13 @@ pub fn Canvas.open_pixels(self) -> Mask {
 
   arrays.map(@ground, ground => ground is :blank | :gap(_))
 }
+
+// Returns the regions that can be poured.
+pub fn Canvas.shapes(self) -> List<List<Pixel>> {
+  regions(@free_pixels()).filter(region => region.size <= limits.max_shape_size)
+}
+
+pub fn Canvas.free_pixels(self) -> Mask { arrays.filled_by(pixel => @is_free(pixel)) }
 
 pub fn Canvas.gaps_left(self, side: Side) -> Int {
   limits.gaps_per_side - @ground.count(ground => ground == :gap(side))

@@ -28,18 +28,8 @@ test "a gap has to be on its stroke" {
 
 test "a new canvas has six panels, of 35 to 63 pixels" (seed: u32) {
   var rng = random.new(seed)
-  canvas = Canvas.with_panels(edit rng)
-  is_blank = canvas.blank_pixels()
-  var seen = Set<Int>(), panel_count = 0
-  for start in 0..pixel_count {
-    if seen.has(start) or not is_blank[start] { continue }
-    panel = flood(is_blank, start)
-    expect 35 <= panel.size <= 63
-    for at in panel { seen.add(at) }
-    panel_count += 1
-  }
-
-  expect panel_count == 6
+  panels = regions(Canvas.with_panels(edit rng).blank_pixels())
+  expect panels.size == 6 and panels.all(panel => 35 <= panel.size <= 63)
 }
 
 fn painted(canvas: Canvas) -> Int { canvas.paint.count(paint => paint is not none) }
@@ -96,4 +86,13 @@ test "ink, gaps and paint can't be poured at, and paint can't be drawn on" {
   _ = canvas.pour(:computer, pixel("a1"))
   for at in pixels("b2 y2 a2") { expect canvas.pour(:player, at) fails Refusal.taken(at) }
   expect canvas.draw(:player, line("a1 b1"), []) fails Refusal.taken(pixel("a1"))
+}
+
+test "the shapes are the small regions that are still dry" {
+  var canvas = empty()
+  canvas.draw(:computer, line("a3 c1"), [])
+  canvas.draw(:computer, line("z2 y1"), pixels("y1"))
+  expect canvas.shapes() == [pixels("a1 b1 a2"), pixels("z1")]
+  _ = canvas.pour(:computer, pixel("a1"))
+  expect canvas.shapes() == [pixels("z1")]
 }

@@ -70,6 +70,20 @@ pub fn flood(open: Mask, start: Pixel) -> List<Pixel> {
   reached
 }
 
+// Divides the open pixels into connected regions. Each begins with its first pixel in reading
+// order.
+pub fn regions(open: Mask) -> List<List<Pixel>> {
+  var found = List<List<Pixel>>(), is_found: Mask = [false; pixel_count]
+  for start in 0..pixel_count {
+    if is_found[start] or not open[start] { continue }
+    region = flood(open, start)
+    for pixel in region { is_found[pixel] = true }
+    found.push(region)
+  }
+
+  found
+}
+
 // Paint that's poured inside a sealed set of pixels never leaves it.
 pub proof fn stays_inside(open: Mask, inside: Mask, start: Pixel) {
   require is_sealed(open, inside), inside[start]
