@@ -1,0 +1,100 @@
+// Everything that's said to the player. Until the end, it's all made from the player's view.
+import ./canvas { Canvas, Pour, Side }
+import ./game { View }
+import ./grid { Pixel, name_of }
+import ./history { History, Turn }
+import ./limits { gaps_per_side, max_shape_size, max_stroke_size, strokes_per_side }
+import ./picture
+
+pub fn help() -> Text {
+  """
+    ONE MISSING PIXEL
+    Fence off a shape of up to {max_shape_size} pixels, and either side may pour paint into it.
+    If it holds, the pourer wins a point a pixel. If it leaks, the pourer loses as
+    many, and the spill ruins all that it reaches. You each have {strokes_per_side} strokes, and
+    {gaps_per_side} gaps to hide in them. Mind your tells: the computer sees what you don't pour.
+
+      draw a5 e1          a solid stroke: up to {max_stroke_size} pixels, straight or diagonal
+      draw a5 e1 gap c3   the same to its eyes, but with c3 left out
+      pour a1             pour into the shape at a1
+      pass                two passes in a row end the game
+      look, help, quit
+    """
+}
+
+fn listed(pixels: [Pixel]) -> Text { pixels.sorted().map(name_of).join(", ") }
+
+fn scores(history: History) -> Text {
+  "you {history.score(:player)}, computer {history.score(:computer)}"
+}
+
+// `canvas` is from after the pour, so it shows the gaps that the paint found.
+fn outcome(pour: Pour, canvas: Canvas) -> Text {
+  gaps = pour.reached.filter(pixel => canvas.ground[pixel] is :gap(_))
+  if not pour.held {
+    spilled = pour.reached.size - pour.stake - gaps.size
+    "It LEAKS through {listed(gaps)}, over {spilled.with_noun("more pixel", "more pixels")}: -{pour.stake}."
+  } else if gaps.is_empty() {
+    "It holds: +{pour.stake}."
+  } else {
+    "It seeps into {listed(gaps)}, but holds: +{pour.stake}."
+  }
+}
+
+// Tells of a turn that has already been played on `canvas`.
+pub fn narrate(turn: Turn, canvas: Canvas) -> Text {
+  is_player = turn.side is :player
+  match turn.event {
+    :drew(drawn) => "{if is_player { "You draw" } else { "The computer draws" }} {drawn.name()}."
+    :poured(pour) => {
+      opening = if is_player { "You pour" } else { "The computer pours" }
+      "{opening} at {name_of(pour.at)}. {outcome(pour, canvas)}"
+    }
+    :passed => if is_player { "You pass." } else { "The computer passes." }
+    :resigned => if is_player { "You resign." } else { "The computer resigns." }
+  }
+}
+
+// Shows the canvas, and what the player needs to choose a move.
+pub fn position(view: View, has_color: Bool) -> Text {
+  history = view.history
+  strokes = history.strokes_left(:player).with_noun("stroke", "strokes")
+  gaps = view.canvas.gaps_left(:player).with_noun("gap", "gaps")
+  its_strokes = history.strokes_left(:computer).with_noun("stroke", "strokes")
+  shapes = view.canvas.shapes().map(shape => "{name_of(shape[0])} for {shape.size}")
+  var lines = picture.render(view.canvas, has_color)
+  lines.push("Score: {scores(history)}. You have {strokes} and {gaps}. It has {its_strokes}.")
+  lines.push(if shapes.is_empty() { "Nothing to pour." } else { "Shapes: {shapes.join(", ")}." })
+  if history.ends_in_pass() { lines.push("If you pass now, the game ends.") }
+  lines.join("\n")
+}
+
+fn holes(canvas: Canvas, side: Side) -> Text {
+  var names = List<Text>()
+  for pixel, ground in canvas.ground {
+    if ground != :gap(side) { continue }
+    names.push("{name_of(pixel)} ({if canvas.paint[pixel] is none { "hidden" } else { "found" }})")
+  }
+
+  if names.is_empty() { "none" } else { names.join(", ") }
+}
+
+// Shows the real canvas, with every pour and every gap.
+pub fn ending(canvas: Canvas, history: History, has_color: Bool) -> Text {
+  var lines: List<Text> = ["THE FINAL PICTURE"]
+  lines.append(picture.render(canvas, has_color))
+  for turn in history.turns {
+    if turn.event is :poured(_) { lines.push(narrate(turn, canvas)) }
+  }
+
+  lines.push("Your gaps: {holes(canvas, :player)}.")
+  lines.push("Its gaps: {holes(canvas, :computer)}.")
+  verdict = match history.leader() {
+    some(:player) => "You win!"
+    some(:computer) => "The computer wins."
+    none => "It's a tie."
+  }
+
+  lines.push("Final score: {scores(history)}. {verdict}")
+  lines.join("\n")
+}

@@ -1,0 +1,43 @@
+import ./game { Move }
+import ./helpers { draw, game_after, pour }
+
+fn last_told(moves: [Move]) -> Text {
+  view = game_after(moves).view(:player)
+  narrate(view.history.turns[moves.size - 1], view.canvas)
+}
+
+test "a stroke is told without its gaps" {
+  expect last_told([:pass, draw("a5 e1", "c3")]) == "The computer draws a5 to e1."
+}
+
+test "a pour is told with its points, and any gaps that it found" {
+  expect last_told([draw("a5 e1"), pour("b1")]) == "The computer pours at b1. It holds: +10."
+  expect last_told([:pass, draw("a5 e1", "c3"), pour("a1")])
+    == "You pour at a1. It LEAKS through c3, over 323 more pixels: -10."
+  expect last_told([draw("a3 c1", "b2"), draw("b3 c2"), pour("a1")])
+    == "You pour at a1. It seeps into b2, but holds: +3."
+}
+
+test "the position gives the score, the supplies and the shapes" {
+  view = game_after([draw("a5 e1", "c3"), draw("z3 x1", "y2"), pour("a1"), :pass]).view(:player)
+  expect position(view, has_color: false).lines()[15..] == [
+    "Score: you -10, computer 0. You have 8 strokes and 4 gaps. It has 8 strokes.",
+    "Nothing to pour.",
+    "If you pass now, the game ends.",
+  ]
+
+  two_shapes = game_after([draw("a5 e1"), draw("z3 x1", "y2")]).view(:player)
+  expect position(two_shapes, has_color: false).ends_with("Shapes: a1 for 10, y1 for 3.")
+}
+
+test "the ending lists every pour and every gap" {
+  game =
+    game_after([draw("a3 c1", "b2"), draw("b3 c2"), pour("a1"), draw("z3 x1", "y2"), :pass, :pass])
+  canvas = game.final_canvas() else panic("the game is over")
+  expect ending(canvas, game.history, has_color: false).lines()[16..] == [
+    "You pour at a1. It seeps into b2, but holds: +3.",
+    "Your gaps: b2 (found).",
+    "Its gaps: y2 (hidden).",
+    "Final score: you 3, computer 0. You win!",
+  ]
+}
