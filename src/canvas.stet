@@ -16,6 +16,14 @@ pub fn Side.other(self) -> Side {
 // What a pixel is made of. The frame divides the canvas into panels, and has no gaps.
 pub type Ground = blank | frame | ink(Side) | gap(Side)
 
+// Returns the side whose stroke the pixel is part of.
+pub fn Ground.owner(self) -> Side? {
+  match self {
+    :ink(side) | :gap(side) => side
+    :blank | :frame => none
+  }
+}
+
 // Who poured the paint on a pixel, and whether that pour held.
 pub data Paint { side: Side, held: Bool }
 

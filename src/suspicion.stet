@@ -1,0 +1,145 @@
+// Guesses where the other side's gaps are. It samples many ways that they could lie, and believes
+// most in those that explain the shapes which that side has left unpoured.
+import arrays
+import random
+import ./canvas { Canvas, holds }
+import ./flood { flood, regions }
+import ./game { View }
+import ./grid { Mask, Pixel, pixel_count }
+import ./limits
+
+const sample_count = 400
+
+// How often a stroke is expected to have a gap, before any other evidence.
+const bluff_rate = 0.55
+
+// How often a player leaves a shape for another turn, though none of their own gaps spoils it.
+// That's rare if they know that it holds, and common if it might have one of the viewer's gaps.
+const leaves_sure_shape = 0.3
+const leaves_risky_shape = 0.75
+
+// Leaving a shape that's smaller than this says less, since little was at stake.
+const tempting_size = 6
+
+// Returns the pixels around a shape at which one gap would be enough to let its paint out.
+pub fn weak_spots(blank: Mask, shape: [Pixel]) -> List<Pixel> {
+  var spots = List<Pixel>()
+  for inside in shape {
+    for neighbor in grid.neighbors(inside) {
+      wall = neighbor else continue
+      if blank[wall] { continue }
+      if grid.neighbors(wall)
+          .any(next => next is some(past) and blank[past] and not shape.has(past)) {
+        spots.push_unique(wall)
+      }
+    }
+  }
+
+  spots
+}
+
+// A shape that the other side could have poured, and didn't. A gap of theirs at one of `spots`
+// would explain that. Any other guess has the log of its weight lowered by `surprise`.
+data Tell { spots: List<Pixel>, surprise: F64 }
+
+// Replays the game, to see which shapes were on offer at each of the other side's turns.
+fn tells(view: View) -> List<Tell> {
+  ground = view.canvas.ground
+  var found = List<Tell>(), free: Mask = arrays.map(ground, each => each is not :frame)
+  for turn in view.history.turns {
+    if turn.side != view.side {
+      // Pouring one shape says nothing about those that are no larger.
+      taken_size = if turn.event is :poured(pour) { pour.stake } else { 0 }
+      for shape in regions(free) {
+        if not (taken_size < shape.size <= limits.max_shape_size) { continue }
+        spots = weak_spots(free, shape)
+        is_risky = spots.any(spot => ground[spot].owner() == view.side)
+        rate = if is_risky { leaves_risky_shape } else { leaves_sure_shape }
+        temptation = F64(min(shape.size, tempting_size)) / F64(tempting_size)
+        found.push(Tell {
+          spots: spots.filter(spot => ground[spot].owner() == turn.side),
+          surprise: -rate.ln() * temptation,
+        })
+      }
+    }
+
+    match turn.event {
+      :drew(drawn) => for pixel in drawn.pixels { free[pixel] = false }
+      :poured(pour) => for pixel in pour.reached { free[pixel] = false }
+      :passed | :resigned => {}
+    }
+  }
+
+  found
+}
+
+// Returns each pixel that could be a hidden gap, with its chance of that before any tells.
+fn suspects(view: View) -> List<(Pixel, F64)> {
+  seen = view.canvas
+  var found = List<(Pixel, F64)>()
+  for turn in view.history.turns {
+    :drew(drawn) = turn.event else continue
+    if turn.side == view.side { continue }
+    has_known_gap = drawn.pixels.any(pixel => seen.ground[pixel] is :gap(_))
+    rate = if has_known_gap { bluff_rate / 4.0 } else { bluff_rate }
+    chance = 1.0 - (1.0 - rate).pow(1.0 / F64(drawn.pixels.size))
+    for pixel in drawn.pixels {
+      if seen.ground[pixel] is :ink(_) and not has_stopped_paint(seen, pixel) {
+        found.push((pixel, chance))
+      }
+    }
+  }
+
+  found
+}
+
+fn has_stopped_paint(seen: Canvas, pixel: Pixel) -> Bool {
+  grid.neighbors(pixel).any(neighbor => neighbor is some(beside) and seen.paint[beside] is not none)
+}
+
+// One way that the hidden gaps could lie, as the pixels that would then be open.
+data Guess { open: Mask, weight: F64 }
+
+// The weights add up to more than 0.
+pub type Suspicion { blank: Mask, guesses: List<Guess> }
+
+pub fn Suspicion.new(view: View, edit rng: random.Rng) -> Suspicion {
+  evidence = tells(view)
+  candidates = suspects(view)
+  known_open = view.canvas.open_pixels()
+  unfound_count = view.canvas.gaps_left(view.side.other())
+  var samples = List<(Mask, F64)>()
+  for _ in 0..sample_count {
+    var gaps = List<Pixel>(), open = known_open
+    for (pixel, chance) in candidates {
+      if rng.chance(chance) { gaps.push(pixel) }
+    }
+
+    for gap in rng.sample(gaps, min(gaps.size, unfound_count)) { open[gap] = true }
+    surprise =
+      evidence.sum(tell => if tell.spots.any(spot => open[spot]) { 0.0 } else { tell.surprise })
+    samples.push((open, surprise))
+  }
+
+  // Measuring from the best sample keeps a long game's weights from all rounding to 0.
+  (_, least) = samples.min_by(((_, surprise)) => surprise) else panic("there are samples")
+  Suspicion {
+    blank: view.canvas.blank_pixels(),
+    guesses: samples.map(((open, surprise)) => Guess { open, weight: (least - surprise).exp() }),
+  }
+}
+
+fn Suspicion.chance_that(self, is_true: fn(Mask) -> Bool) -> F64 {
+  @guesses.sum(guess => if is_true(guess.open) { guess.weight } else { 0.0 })
+    / @guesses.sum(guess => guess.weight)
+}
+
+// Pours into each guess, by the referee's own rule.
+pub fn Suspicion.hold_chance(self, shape: [Pixel]) -> F64 {
+  @chance_that(open => holds(@blank, shape, flood(open, shape[0])))
+}
+
+// Returns the chance that none of these pixels is a gap.
+pub fn Suspicion.solid_chance(self, spots: [Pixel]) -> F64 {
+  @chance_that(open => spots.all(spot => not open[spot]))
+}
