@@ -1,0 +1,90 @@
+// The computer's turn: whether to pour, draw or pass.
+import random
+import ./game { Game, Move, View, differ_only_in_secrets }
+import ./grid { Pixel }
+import ./sketch { best_sketch }
+import ./suspicion { Suspicion, weak_spots }
+
+// How often it leaves its own solid shape for a turn, so that waiting doesn't always mean a gap.
+const slow_play_rate = 0.2
+
+// For a pour, `hold_chance` is how likely it thought the shape was to hold.
+pub data Decision { move: Move, hold_chance: F64? = none }
+
+data Bet { shape: List<Pixel>, spots: List<Pixel>, hold_chance: F64 }
+
+fn Bet.worth(self) -> F64 { F64(@shape.size) * (2.0 * @hold_chance - 1.0) }
+
+fn Bet.taken(self) -> Decision {
+  Decision { move: :pour(@shape[0]), hold_chance: @hold_chance }
+}
+
+// Returns the chance of holding above which a shape is worth pouring.
+fn needed_chance(view: View, bet: Bet, edit rng: random.Rng) -> F64 {
+  // If a shape that was just drawn is solid, its maker takes it next. So it's worth a risk, and the
+  // risk varies so that neither always bluffing nor never bluffing is safe.
+  is_fresh = view.history.turns.last()?.event is some(:drew(drawn))
+    and bet.spots.any(spot => drawn.pixels.has(spot))
+  if is_fresh { 0.3 + 0.4 * rng.float() } else { 0.5 }
+}
+
+// Whether only the viewer knows that the shape holds.
+fn is_private(view: View, bet: Bet) -> Bool {
+  owners = bet.spots.filter_map(spot => view.canvas.ground[spot].owner())
+  bet.hold_chance == 1.0 and owners.has(view.side) and not owners.has(view.side.other())
+}
+
+// Chooses a move for the side whose view this is.
+pub fn decide(view: View, edit rng: random.Rng) -> Decision {
+  suspicion = Suspicion(view, edit rng)
+  blank = view.canvas.blank_pixels()
+  var bets = view.canvas.shapes().map(shape => Bet {
+    shape,
+    spots: weak_spots(blank, shape),
+    hold_chance: suspicion.hold_chance(shape),
+  })
+
+  bets.sort_by(bet => -bet.worth())
+
+  // After the other side's pass, a pass of its own would settle the game.
+  winner_by_pass = if view.history.ends_in_pass() { view.history.leader() } else { none }
+  if winner_by_pass == view.side {
+    sure = bets.first_where(bet => bet.hold_chance == 1.0) else return Decision { move: :pass }
+    return sure.taken()
+  }
+
+  is_desperate = winner_by_pass == view.side.other()
+  var sketch = best_sketch(view, suspicion, edit rng)
+  if sketch is some(best) and best.worth < 0.0 and not is_desperate { sketch = none }
+  for bet in bets {
+    if bet.hold_chance <= needed_chance(view, bet, edit rng) { continue }
+    if sketch is not none and is_private(view, bet) and rng.chance(slow_play_rate) { continue }
+    return bet.taken()
+  }
+
+  if sketch is some(best) { return Decision { move: best.move } }
+  if is_desperate
+      and bets.max_by(bet => bet.hold_chance * F64(bet.shape.size)) is some(bet)
+      and bet.hold_chance > 0.0 {
+    return bet.taken()
+  }
+
+  Decision { move: :pass }
+}
+
+// The same seed and the same view always give the same decision.
+pub fn take_turn(game: Game, seed: u64) -> Decision {
+  var rng = random.stream(seed, game.history.turns.size)
+  decide(game.view(:computer), edit rng)
+}
+
+// Moving, adding or removing the player's undiscovered gaps changes neither the computer's move nor
+// how it judged a pour.
+pub proof fn never_peeks(a: Game, b: Game, seed: u64) {
+  require differ_only_in_secrets(a, b, :computer)
+  claim if take_turn(a, seed) returns in_a and take_turn(b, seed) returns in_b {
+    identical(in_a, in_b)
+  }
+
+  game.views_keep_secrets(a, b, :computer)
+}

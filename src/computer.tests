@@ -1,0 +1,38 @@
+import ./helpers { draw, game_after, pour }
+import ./limits
+
+// Returns how many of 40 seeds make the computer pour at a1.
+fn pour_count(moves: [Move]) -> Int {
+  position = game_after(moves)
+  var count = 0
+  for seed in 0..40 {
+    if take_turn(position, u64(seed)).move == pour("a1") { count += 1 }
+  }
+
+  count
+}
+
+test "it sometimes calls a new shape, and as often whether or not there's a gap" {
+  expect 6 <= pour_count([draw("a5 e1")]) <= 24
+  expect pour_count([draw("a5 e1", "c3")]) == pour_count([draw("a5 e1")])
+}
+
+test "it stays out of a shape that the player has avoided" {
+  expect pour_count([draw("a5 e1"), draw("m5 m6"), draw("p5 p6")]) == 0
+}
+
+test "it usually takes its own solid shape, and never its own trap" {
+  expect 24 <= pour_count([:pass, draw("a5 e1"), draw("p5 p6")]) <= 38
+  expect pour_count([:pass, draw("a5 e1", "c3"), draw("p5 p6")]) == 0
+}
+
+test "when it's ahead and the player passes, it takes the win" {
+  ahead = game_after([draw("a5 e1"), pour("a1"), :pass])
+  expect take_turn(ahead, 1).move == :pass
+}
+
+test "rather than lose by passing, it takes a long shot" {
+  var moves: List<Move> = [draw("a5 e1"), draw("z2 y1"), pour("z1")]
+  for row in 2..=limits.strokes_per_side { moves.append([draw("m{row} m{row}"), :pass]) }
+  expect pour_count(moves) == 40
+}
