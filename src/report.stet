@@ -55,6 +55,11 @@ pub fn narrate(turn: Turn, canvas: Canvas) -> Text {
   }
 }
 
+// Tells how the computer judged a risky pour, once it has been made.
+pub fn confidence(hold_chance: F64) -> Text {
+  "It gave that a {(100.0 * hold_chance).to_fixed(0)}% chance of holding."
+}
+
 // Shows the canvas, and what the player needs to choose a move.
 pub fn position(view: View, has_color: Bool) -> Text {
   history = view.history
