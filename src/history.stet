@@ -12,6 +12,14 @@ pub fn History.next_side(self) -> Side {
   if @turns.last() is some(turn) { turn.side.other() } else { :player }
 }
 
+pub fn History.strokes_of(self, side: Side) -> List<Stroke> {
+  @turns.filter_map(turn => if turn.side == side and turn.event is :drew(drawn) {
+    some(drawn)
+  } else {
+    none
+  })
+}
+
 pub fn History.strokes_left(self, side: Side) -> Int {
   limits.strokes_per_side - @turns.count(turn => turn.side == side and turn.event is :drew(_))
 }

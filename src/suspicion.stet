@@ -7,11 +7,12 @@ import ./flood { flood, regions }
 import ./game { View }
 import ./grid { Mask, Pixel, pixel_count }
 import ./limits
+import ./stroke { Stroke }
 
 const sample_count = 400
 
 // How often a stroke is expected to have a gap, before any other evidence.
-const bluff_rate = 0.55
+const usual_bluff_rate = 0.55
 
 // How often a player leaves a shape for another turn, though none of their own gaps spoils it.
 // That's rare if they know that it holds, and common if it might have one of the viewer's gaps.
@@ -73,28 +74,38 @@ fn tells(view: View) -> List<Tell> {
   found
 }
 
+// Estimates how often the other side bluffs. Each stroke that paint has shown to be solid lowers
+// it.
+fn bluff_rate(seen: Canvas, strokes: [Stroke]) -> F64 {
+  // The latest stroke has had no chance to be tested. The usual rate counts as three strokes.
+  earlier = strokes.first_items(max(strokes.size - 1, 0))
+  doubtful_count = earlier.count(drawn => drawn.pixels.any(pixel => may_be_gap(seen, pixel)))
+  min((3.0 * usual_bluff_rate + F64(doubtful_count)) / F64(3 + earlier.size), usual_bluff_rate)
+}
+
 // Returns each pixel that could be a hidden gap, with its chance of that before any tells.
 fn suspects(view: View) -> List<(Pixel, F64)> {
   seen = view.canvas
+  strokes = view.history.strokes_of(view.side.other())
+  rate = bluff_rate(seen, strokes)
   var found = List<(Pixel, F64)>()
-  for turn in view.history.turns {
-    :drew(drawn) = turn.event else continue
-    if turn.side == view.side { continue }
+  for drawn in strokes {
     has_known_gap = drawn.pixels.any(pixel => seen.ground[pixel] is :gap(_))
-    rate = if has_known_gap { bluff_rate / 4.0 } else { bluff_rate }
-    chance = 1.0 - (1.0 - rate).pow(1.0 / F64(drawn.pixels.size))
+    stroke_chance = if has_known_gap { rate / 4.0 } else { rate }
+    chance = 1.0 - (1.0 - stroke_chance).pow(1.0 / F64(drawn.pixels.size))
     for pixel in drawn.pixels {
-      if seen.ground[pixel] is :ink(_) and not has_stopped_paint(seen, pixel) {
-        found.push((pixel, chance))
-      }
+      if seen.ground[pixel] is :ink(_) and may_be_gap(seen, pixel) { found.push((pixel, chance)) }
     }
   }
 
   found
 }
 
-fn has_stopped_paint(seen: Canvas, pixel: Pixel) -> Bool {
-  grid.neighbors(pixel).any(neighbor => neighbor is some(beside) and seen.paint[beside] is not none)
+// A dry pixel that has paint beside it has stopped that paint, so it's solid.
+fn may_be_gap(seen: Canvas, pixel: Pixel) -> Bool {
+  seen.paint[pixel] is not none
+    or not grid.neighbors(pixel)
+      .any(next => next is some(beside) and seen.paint[beside] is not none)
 }
 
 // One way that the hidden gaps could lie, as the pixels that would then be open.

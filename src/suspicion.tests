@@ -58,3 +58,15 @@ test "once all of the player's gaps are found, the rest is solid" {
   moves = [draw("z6 u1", "z6 y5 x4 w3 v2"), draw("t1 t6"), :pass, draw("u7 z7"), pour("z1"), :pass]
   expect corner_chance(moves + [draw("a5 e1")]) == 1.0
 }
+
+test "it comes to trust a player whose strokes keep holding" {
+  moves: List<Move> = [
+    draw("z3 x1"),
+    pour("z1"),
+    draw("a11 c13"),
+    pour("a13"),
+    draw("z11 x13"),
+    pour("z13"),
+  ]
+  expect 0.65 < corner_chance(moves + [draw("a5 e1")]) < 0.8
+}
