@@ -1,0 +1,96 @@
+// Compares the referee and the picture with a plain model of the rules, over random games.
+import random
+import ./canvas { Canvas }
+import ./game { Game, Move }
+import ./picture
+import ./stroke { Stroke }
+
+// Each cell is a pixel's two characters in the final picture. A side is 0 or 1.
+type Model {
+  cells: Map<(Int, Int), Text>,
+  scores: [Int; 2] = [0, 0],
+  strokes: [Int; 2] = [9, 9],
+  gaps: [Int; 2] = [5, 5],
+}
+
+fn Model.spread(self, start: (Int, Int), through: [Str]) -> List<(Int, Int)> {
+  var found: List<(Int, Int)> = [start], at = 0
+  while found.get(at) is some((x, y)) {
+    for next in [(x - 1, y), (x + 1, y), (x, y - 1), (x, y + 1)] {
+      if @cells.get(next) is some(cell) and through.has(cell) { found.push_unique(next) }
+    }
+
+    at += 1
+  }
+
+  found
+}
+
+// Each move returns whether it's allowed.
+fn Model.draw(edit self, side: Int, line: [(Int, Int)], gaps: [(Int, Int)]) -> Bool {
+  if @strokes[side] == 0 or gaps.size > @gaps[side] { return false }
+  if line.any(place => @cells.get(place) != " .") { return false }
+  @strokes[side] -= 1
+  @gaps[side] -= gaps.size
+  for place in line { @cells[place] = ["XX", "OO"][side] }
+  for place in gaps { @cells[place] = ["><", "()"][side] }
+  true
+}
+
+fn Model.pour(edit self, side: Int, start: (Int, Int)) -> Bool {
+  size = @spread(start, [" ."]).size
+  if @cells.get(start) != " ." or size > 20 { return false }
+  reached = @spread(start, [" .", "><", "()"]).filter(place => @cells.get(place) == " .")
+  has_held = reached.size == size
+  @scores[side] += if has_held { size } else { -size }
+  for place in reached {
+    @cells[place] = if has_held { ["//", "=="][side] } else { " ~" }
+  }
+
+  true
+}
+
+fn place_of(pixel: Int) -> (Int, Int) { (pixel % 26, pixel / 26) }
+
+// Moves stay in one corner, so that they often meet.
+fn corner_pixel(edit rng: random.Rng) -> Int { rng.below(7) * 26 + rng.below(9) }
+
+test "random games match the model" (seed: u32) {
+  var rng = random.new(seed), side = 0
+  start = Canvas.with_panels(edit rng)
+  var game = Game(start), model = Model { cells: Map() }
+  for pixel, ground in start.ground {
+    model.cells[place_of(pixel)] = if ground is :frame { "##" } else { " ." }
+  }
+
+  for _ in 0..200 {
+    at = corner_pixel(edit rng)
+    var move: Move = :pour(at), is_allowed = false
+    if rng.chance(0.1) {
+      is_allowed = model.pour(side, place_of(at))
+    } else {
+      drawn = Stroke(at, corner_pixel(edit rng)) catch _ { continue }
+      gaps = rng.sample(drawn.pixels, rng.below(3))
+      move = :draw(drawn, gaps)
+      is_allowed = model.draw(side, drawn.pixels.map(place_of), gaps.map(place_of))
+    }
+
+    expect is_allowed
+      == ({
+        _ = game.play(move)
+        true
+      } catch _ {
+        false
+      })
+
+    expect [game.history.score(:player), game.history.score(:computer)] == model.scores
+    if is_allowed { side = 1 - side }
+  }
+
+  _ = game.play(:resign)
+  lines = picture.render(game.final_canvas() else panic("it's over"), has_color: false)
+  for (x, y), cell in model.cells {
+    is_shape = cell == " ." and model.spread((x, y), [" ."]).size <= 20
+    expect lines[y + 1][3 + 2 * x..5 + 2 * x] == if is_shape { "::" } else { cell }
+  }
+}
