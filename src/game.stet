@@ -1,5 +1,6 @@
 // The referee. It alone holds the real canvas, with both sides' gaps.
-import ./canvas { Canvas, Side, is_hidden_from, keeps_lines, keeps_paint }
+import ./canvas { Canvas, Paint, Side, is_hidden_from, keeps_lines, keeps_paint }
+import ./flood { connected }
 import ./grid { Pixel }
 import ./history { Event, History, Turn }
 import ./refusal { Refusal }
@@ -20,6 +21,24 @@ pub fn Game.play(edit self, move: Move) -> Turn {
   claim if (old @history).is_over() { fails }
   claim if succeeds {
     result.side == (old @history).next_side() and @history.turns == (old @history).turns + [result]
+  }
+
+  // A stroke has just the gaps that were asked for.
+  claim if succeeds and move is :draw(drawn, gaps) {
+    every pixel in drawn.pixels { (@canvas.ground[pixel] is :gap(_)) == gaps.has(pixel) }
+  }
+
+  // A pour paints exactly the pixels that open edges connect to it, and nothing else paints any.
+  claim if move is not :pour(_) { @canvas.paint == (old self).canvas.paint }
+  claim if succeeds and move is :pour(at) {
+    result.event is :poured(pour) and every pixel: Pixel {
+      @canvas.paint[pixel]
+        == if connected((old self).canvas.open_pixels(), at, pixel) {
+          Paint { side: result.side, held: pour.held }
+        } else {
+          (old self).canvas.paint[pixel]
+        }
+    }
   }
 
   // Whichever gaps a stroke has, the other side sees a solid line.
