@@ -19,7 +19,7 @@ test "the computer's gap is shown at the end, and not before" with scenarios {
       transcript("draw a5 e1 gap c3\nquit\n").cut_text("THE FINAL PICTURE") else panic("no ending")
     expect during.contains("You draw a5 to e1.\nThe computer draws d8 to d13.\n")
     expect during.contains("\n11 ::::::OO .") and not during.contains("d11")
-    expect ending.contains("\n11 ::::::() .")
+    expect ending.contains("\n11  . . .() .")
     expect ending.contains("Your gaps: c3 (hidden).\nIts gaps: d11 (hidden).\n")
   })
 }

@@ -87,10 +87,12 @@ test "random games match the model" (seed: u32) {
     if is_allowed { side = 1 - side }
   }
 
-  _ = game.play(:resign)
-  lines = picture.render(game.final_canvas() else panic("it's over"), has_color: false)
-  for (x, y), cell in model.cells {
-    is_shape = cell == " ." and model.spread((x, y), [" ."]).size <= 20
-    expect lines[y + 1][3 + 2 * x..5 + 2 * x] == if is_shape { "::" } else { cell }
+  on_offer = Set.of(game.view(:player).canvas.shapes().flat_map(shape => shape.map(place_of)))
+  for place, cell in model.cells {
+    expect on_offer.has(place) == (cell == " ." and model.spread(place, [" ."]).size <= 20)
   }
+
+  _ = game.play(:resign)
+  lines = picture.render(game.final_canvas() else panic("it's over"), [], has_color: false)
+  for (x, y), cell in model.cells { expect lines[y + 1][3 + 2 * x..5 + 2 * x] == cell }
 }

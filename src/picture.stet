@@ -1,6 +1,6 @@
 // Draws a canvas as lines of text, with two characters for each pixel so that it looks square.
 import ./canvas { Canvas, Ground, Paint }
-import ./grid { height, width }
+import ./grid { Pixel, height, width }
 
 // `style` holds the parameters of a terminal's color code.
 table Look       | glyph: Str | style: Str {
@@ -44,13 +44,14 @@ const key: List<(Look, Text)> = [
   (:computer_gap, "its gap"),
   (:computer_fill, "its fill"),
   (:player_spill, "a spill"),
-  (:shape, "a shape to pour"),
   (:frame, "solid frame"),
+  (:shape, "a shape to pour"),
 ]
 
-pub fn render(canvas: Canvas, has_color: Bool) -> List<Text> {
+// Marks the pixels of `shapes`, which are those on offer.
+pub fn render(canvas: Canvas, shapes: [List<Pixel>], has_color: Bool) -> List<Text> {
   var looks = List.filled_by(grid.pixel_count, at => look_of(canvas.ground[at], canvas.paint[at]))
-  for shape in canvas.shapes() {
+  for shape in shapes {
     for pixel in shape { looks[pixel] = :shape }
   }
 
@@ -60,7 +61,10 @@ pub fn render(canvas: Canvas, has_color: Bool) -> List<Text> {
     number = "{row + 1}".pad_start(2)
     pixels = looks[row * width..(row + 1) * width].map(look => look.text(has_color)).join("")
     var line = "{number} {pixels} {number}"
-    if key.get(row) is some((look, meaning)) { line.add("   {look.text(has_color)} {meaning}") }
+    if key.get(row) is some((look, meaning)) and (look is not :shape or not shapes.is_empty()) {
+      line.add("   {look.text(has_color)} {meaning}")
+    }
+
     lines.push(line)
   }
 

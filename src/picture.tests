@@ -2,7 +2,7 @@ import ./helpers { draw, game_after, pour }
 
 // Returns the top left corner of the picture.
 fn corner(canvas: Canvas) -> List<Text> {
-  render(canvas, has_color: false)[..5].map(line => copy line[..17])
+  render(canvas, canvas.shapes(), has_color: false)[..5].map(line => copy line[..17])
 }
 
 test "a shape and the viewer's own gap are marked, and the other side's gap isn't" {
@@ -43,6 +43,6 @@ test "a spill is shown, with the gap that it came through" {
 }
 
 test "color wraps a pixel's characters, and ends with them" {
-  lines = render(game_after([draw("a1 a1")]).view(:player).canvas, has_color: true)
+  lines = render(game_after([draw("a1 a1")]).view(:player).canvas, [], has_color: true)
   expect lines[1].starts_with(" 1 \u{1b}[30;106mXX\u{1b}[0m\u{1b}[90m .\u{1b}[0m")
 }

@@ -67,7 +67,7 @@ pub fn position(view: View, has_color: Bool) -> Text {
   gaps = view.canvas.gaps_left(:player).with_noun("gap", "gaps")
   its_strokes = history.strokes_left(:computer).with_noun("stroke", "strokes")
   shapes = view.canvas.shapes().map(shape => "{name_of(shape[0])} for {shape.size}")
-  var lines = picture.render(view.canvas, has_color)
+  var lines = picture.render(view.canvas, view.canvas.shapes(), has_color)
   lines.push("Score: {scores(history)}. You have {strokes} and {gaps}. It has {its_strokes}.")
   lines.push(if shapes.is_empty() { "Nothing to pour." } else { "Shapes: {shapes.join(", ")}." })
   if history.ends_in_pass() { lines.push("If you pass now, the game ends.") }
@@ -87,7 +87,7 @@ fn holes(canvas: Canvas, side: Side) -> Text {
 // Shows the real canvas, with every pour and every gap.
 pub fn ending(canvas: Canvas, history: History, has_color: Bool) -> Text {
   var lines: List<Text> = ["THE FINAL PICTURE"]
-  lines.append(picture.render(canvas, has_color))
+  lines.append(picture.render(canvas, [], has_color))
   for turn in history.turns {
     if turn.event is :poured(_) { lines.push(narrate(turn, canvas)) }
   }
