@@ -14,3 +14,14 @@
 5. Nobody paints or draws over a fill.
 6. A move that's refused costs me nothing.
 7. The final picture shows every fill and every hole.
+
+## Other rules that a player would notice
+- The canvas is 26 by 13. Its six panels vary with the seed, and their frame has no gaps.
+- A stroke may be one pixel. It can't cover another stroke, a gap, the frame or paint, so a gap can't be patched, only fenced off.
+- A gap is discovered when paint reaches it. Paint that fills a gap and gets no further still holds, and the gap's pixel scores nothing.
+- Your own gaps leak your own paint, and you aren't warned. Scores can be negative, and equal scores are a tie.
+- With no strokes left and nothing to pour, you pass automatically.
+- If you pass while the computer is ahead, it pours only what it's sure of, and otherwise passes to win.
+- After a pour that it wasn't sure of, the computer says what chance it gave it.
+- The end of the input resigns, as `quit` does. Resigning loses whatever the score, and still shows the final picture.
+- Commands ignore case, and an empty line is `look`.
