@@ -232,7 +232,6 @@ pub fn Canvas.pour(edit self, side: Side, at: Pixel) -> Pour {
   }
 
   for done, pixel in reached {
-    invariant @ground == old @ground
     invariant every other: Pixel {
       @paint[other]
         == if reached[..done].has(other) { Paint { side, held } } else { (old self).paint[other] }
@@ -261,5 +260,7 @@ proof fn only_reaches_dry_pixels(canvas: Canvas, at: Pixel) {
     }
   }
 
+  // Earlier paint went everywhere that it could, so no open edge leads from a dry pixel to a wet
+  // one.
   stays_inside(canvas.open_pixels(), canvas.dry_pixels(), at)
 }

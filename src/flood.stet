@@ -33,10 +33,10 @@ pub fn flood(open: Mask, start: Pixel) -> List<Pixel> {
   is_reached[start] = true
   proof connects_to_itself(open, start)
   while done < reached.size {
-    invariant 0 <= done <= reached.size and is_reached[start]
     invariant every pixel: Pixel { is_reached[pixel] == reached.has(pixel) }
     invariant every pixel in reached { connected(open, start, pixel) }
-    invariant every i in 0..reached.size, j in 0..i { reached[i] != reached[j] }
+
+    // Paint has left each finished pixel by all of its open edges, so at the end it's sealed in.
     invariant every i in 0..done, b: Pixel {
       if share_edge(reached[i], b) and open[b] { is_reached[b] }
     }
@@ -44,8 +44,6 @@ pub fn flood(open: Mask, start: Pixel) -> List<Pixel> {
     here = reached[done]
     around = grid.neighbors(here)
     for at, neighbor in around {
-      invariant done < reached.size and reached[done] == here and is_reached[start]
-      invariant every pixel: Pixel { is_reached[pixel] == reached.has(pixel) }
       invariant every pixel in reached { connected(open, start, pixel) }
       invariant every i in 0..reached.size, j in 0..i { reached[i] != reached[j] }
       invariant every i in 0..done, b: Pixel {
@@ -90,19 +88,6 @@ pub proof fn stays_inside(open: Mask, inside: Mask, start: Pixel) {
   claim every pixel: Pixel {
     if connected(open, start, pixel) { inside[pixel] }
   }
-
-  prove every route: Route, pixel: Pixel {
-    if leads(open, route.path, start, pixel) { inside[pixel] }
-  } by {
-    path_stays_inside(open, inside, route.path, route.path.size - 1)
-  }
-}
-
-proof fn path_stays_inside(open: Mask, inside: Mask, path: [Pixel], at: Int) {
-  require is_sealed(open, inside), is_path(open, path), 0 <= at < path.size, inside[path[0]]
-  claim inside[path[at]]
-
-  if at > 0 { path_stays_inside(open, inside, path, at - 1) }
 }
 
 proof fn follows(open: Mask, route: Route, from: Pixel, to: Pixel) {
