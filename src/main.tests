@@ -1,5 +1,6 @@
 // These tests run the real main on a simulated machine.
 import server/scenarios { becomes_true, run_command, start_command }
+import ./grid
 
 fn with_game(scene: fn()) { scenarios.run(main, autostart: false, scene) }
 
@@ -46,6 +47,18 @@ test "a mistake is explained, and costs nothing" with scenarios {
     }
 
     expect from_final_picture(output) == from_final_picture(transcript("draw a5 e1\n"))
+  })
+}
+
+test "a player with no strokes and no shapes passes without being asked" with scenarios {
+  var typed = ""
+  for pixel in 0..grid.width {
+    typed.add("draw {grid.name_of(pixel)} {grid.name_of(pixel)}\n")
+  }
+
+  for pixel in 0..grid.pixel_count { typed.add("pour {grid.name_of(pixel)}\n") }
+  with_game(() => {
+    expect transcript(typed).contains("You have no strokes left, and nothing to pour.\nYou pass.\n")
   })
 }
 
