@@ -1,8 +1,7 @@
 // The shared canvas, and what drawing and pouring do to it.
-import arrays
 import random
 import ./flood { connected, connects_one_further, flood, regions, stays_inside }
-import ./grid { Mask, Pixel, pixel_count, share_edge }
+import ./grid { Mask, Pixel, mask_where, pixel_count, share_edge }
 import ./limits
 import ./refusal { Refusal }
 import ./stroke { Stroke }
@@ -93,13 +92,13 @@ pub fn Canvas.is_free(self, pixel: Pixel) -> Bool {
 pub fn Canvas.blank_pixels(self) -> Mask {
   claim every pixel: Pixel { result[pixel] == (@ground[pixel] is :blank) }
 
-  arrays.map(@ground, ground => ground is :blank)
+  mask_where(pixel => @ground[pixel] is :blank)
 }
 
 pub fn Canvas.open_pixels(self) -> Mask {
   claim every pixel: Pixel { result[pixel] == lets_paint_in(@ground[pixel]) }
 
-  arrays.map(@ground, ground => ground is :blank | :gap(_))
+  mask_where(pixel => @ground[pixel] is :blank | :gap(_))
 }
 
 // Returns the regions that can be poured.
@@ -107,7 +106,7 @@ pub fn Canvas.shapes(self) -> List<List<Pixel>> {
   regions(@free_pixels()).filter(region => region.size <= limits.max_shape_size)
 }
 
-pub fn Canvas.free_pixels(self) -> Mask { arrays.filled_by(pixel => @is_free(pixel)) }
+pub fn Canvas.free_pixels(self) -> Mask { mask_where(pixel => @is_free(pixel)) }
 
 pub fn Canvas.gaps_left(self, side: Side) -> Int {
   limits.gaps_per_side - @ground.count(ground => ground == :gap(side))
@@ -127,13 +126,10 @@ pub fn Canvas.seen_by(self, viewer: Side) -> Canvas {
   }
 
   rival = viewer.other()
-  ground: [Ground; pixel_count] = arrays.filled_by(pixel => {
-    if @ground[pixel] == :gap(rival) and @paint[pixel] is none {
-      :ink(rival)
-    } else {
-      @ground[pixel]
-    }
-  })
+  var ground = @ground
+  for pixel in 0..pixel_count {
+    if ground[pixel] == :gap(rival) and @paint[pixel] is none { ground[pixel] = :ink(rival) }
+  }
 
   Canvas { ground, paint: @paint }
 }
@@ -249,7 +245,7 @@ fn Canvas.dry_pixels(self) -> Mask {
   }
 
   open = @open_pixels()
-  arrays.filled_by(pixel => open[pixel] and @paint[pixel] is none)
+  mask_where(pixel => open[pixel] and @paint[pixel] is none)
 }
 
 proof fn only_reaches_dry_pixels(canvas: Canvas, at: Pixel) {

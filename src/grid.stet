@@ -10,6 +10,14 @@ pub type Pixel = Int where 0 <= it < pixel_count
 // A set of pixels.
 pub type Mask = [Bool; pixel_count]
 
+pub fn mask_where(is_in: fn(Pixel) -> Bool) -> Mask {
+  claim every pixel: Pixel { result[pixel] == is_in(pixel) }
+
+  var mask: Mask = [false; pixel_count]
+  for pixel in 0..pixel_count { mask[pixel] = is_in(pixel) }
+  mask
+}
+
 pub fn column_of(pixel: Pixel) -> Int { pixel % width }
 pub fn row_of(pixel: Pixel) -> Int { pixel / width }
 

@@ -1,6 +1,5 @@
 // Guesses where the other side's gaps are. It samples many ways that they could lie, and believes
 // most in those that explain the shapes which that side has left unpoured.
-import arrays
 import random
 import ./canvas { Canvas, holds }
 import ./flood { flood, regions }
@@ -46,7 +45,7 @@ data Tell { spots: List<Pixel>, surprise: F64 }
 // Replays the game, to see which shapes were on offer at each of the other side's turns.
 fn tells(view: View) -> List<Tell> {
   ground = view.canvas.ground
-  var found = List<Tell>(), free: Mask = arrays.map(ground, each => each is not :frame)
+  var found = List<Tell>(), free = grid.mask_where(pixel => ground[pixel] is not :frame)
   for turn in view.history.turns {
     if turn.side != view.side {
       // Pouring one shape says nothing about those that are no larger.
