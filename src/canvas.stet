@@ -1,6 +1,6 @@
 // The shared canvas, and what drawing and pouring do to it.
 import random
-import ./flood { connected, connects_one_further, flood, regions, stays_inside }
+import ./flood { connected, connects_one_further, flood, region_size, regions, stays_inside }
 import ./grid { Mask, Pixel, mask_where, pixel_count, share_edge }
 import ./limits
 import ./refusal { Refusal }
@@ -189,10 +189,21 @@ pub fn holds(blank: Mask, shape: [Pixel], reached: [Pixel]) -> Bool {
   reached.all(pixel => not blank[pixel] or shape.has(pixel))
 }
 
+// The size of the region that looks closed around `at`, as it would be if no stroke had a gap.
+pub spec fn Canvas.size_at(self, at: Pixel) -> Int { region_size(@blank_pixels(), at) }
+
+// Paint that's poured at `at` would reach no blank pixel outside that region.
+pub spec fn Canvas.would_hold(self, at: Pixel) -> Bool {
+  every pixel: Pixel {
+    if connected(@open_pixels(), at, pixel) and @ground[pixel] is :blank {
+      connected(@blank_pixels(), at, pixel)
+    }
+  }
+}
+
 pub fn Canvas.pour(edit self, side: Side, at: Pixel) -> Pour {
   spec open = (old @open_pixels())
-  spec blank = (old @blank_pixels())
-  claim succeeds == ((old self).is_free(at) and flood(blank, at).size <= limits.max_shape_size)
+  claim succeeds == ((old self).is_free(at) and (old self).size_at(at) <= limits.max_shape_size)
   claim if fails { self == old self }
   claim @ground == old @ground
   claim if succeeds {
@@ -207,12 +218,8 @@ pub fn Canvas.pour(edit self, side: Side, at: Pixel) -> Pour {
     }
   }
 
-  claim if succeeds { result.at == at and result.stake == flood(blank, at).size }
-  claim if succeeds {
-    result.held == every pixel: Pixel {
-      if connected(open, at, pixel) and blank[pixel] { connected(blank, at, pixel) }
-    }
-  }
+  claim if succeeds { result.at == at and result.stake == (old self).size_at(at) }
+  claim if succeeds { result.held == (old self).would_hold(at) }
 
   if not @is_free(at) { fail Refusal.taken(at) }
   shape = flood(@blank_pixels(), at)

@@ -17,6 +17,10 @@ pub spec fn connected(open: Mask, from: Pixel, to: Pixel) -> Bool {
   any route: Route { leads(open, route.path, from, to) }
 }
 
+pub spec fn region_size(open: Mask, start: Pixel) -> Int {
+  range_list(0, pixel_count).count(pixel => connected(open, start, pixel))
+}
+
 // No edge leads from a pixel that's inside to an open one that's outside.
 pub spec fn is_sealed(open: Mask, inside: Mask) -> Bool {
   every a: Pixel, b: Pixel {
@@ -28,6 +32,7 @@ pub spec fn is_sealed(open: Mask, inside: Mask) -> Bool {
 pub fn flood(open: Mask, start: Pixel) -> List<Pixel> {
   claim every pixel: Pixel { result.has(pixel) == connected(open, start, pixel) }
   claim every i in 0..result.size, j in 0..i { result[i] != result[j] }
+  claim result.size == region_size(open, start)
 
   var reached: List<Pixel> = [start], is_reached: Mask = [false; pixel_count], done = 0
   is_reached[start] = true
@@ -65,6 +70,7 @@ pub fn flood(open: Mask, start: Pixel) -> List<Pixel> {
   }
 
   proof stays_inside(open, is_reached, start)
+  proof counts_members(reached)
   reached
 }
 
@@ -110,4 +116,19 @@ pub proof fn connects_one_further(open: Mask, start: Pixel, here: Pixel, next: P
   } by {
     follows(open, Route { path: route.path + [next] }, start, next)
   }
+}
+
+proof fn counts_members(pixels: [Pixel]) {
+  require every i in 0..pixels.size, j in 0..i { pixels[i] != pixels[j] }
+  claim range_list(0, pixel_count).count(pixel => pixels.has(pixel)) == pixels.size
+
+  last = pixels.last() else return
+  rest = pixels[..pixels.size - 1]
+  counts_members(rest)
+  count_differs_at(
+    range_list(0, pixel_count),
+    last,
+    pixel => pixels.has(pixel),
+    pixel => rest.has(pixel),
+  )
 }

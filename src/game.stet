@@ -13,30 +13,62 @@ pub type Game { canvas: Canvas, pub readonly history: History = History {} }
     keeps_lines((old self).canvas, @canvas) and keeps_paint((old self).canvas, @canvas)
   }
 
-pub fn Game.new(take canvas: Canvas) -> Game { Game { canvas } }
+pub fn Game.new(take canvas: Canvas) -> Game {
+  claim result.canvas == canvas and result.history.turns.is_empty()
+  claim every side: Side { result.history.score(side) == 0 }
+
+  Game { canvas }
+}
 
 // Makes a move for the side whose turn it is.
 pub fn Game.play(edit self, move: Move) -> Turn {
+  spec before = (old self).canvas
   claim if fails { self == old self }
   claim if (old @history).is_over() { fails }
   claim if succeeds {
     result.side == (old @history).next_side() and @history.turns == (old @history).turns + [result]
   }
 
-  // A stroke has just the gaps that were asked for.
+  // The turn records the move that was made, and what the canvas made of it.
+  claim if succeeds {
+    match move {
+      :draw(drawn, _) => result.event == :drew(drawn)
+      :pour(at) => result.event is :poured(pour)
+        and pour.at == at
+        and pour.stake == before.size_at(at)
+        and pour.held == before.would_hold(at)
+        and every pixel: Pixel {
+          pour.reached.has(pixel) == connected(before.open_pixels(), at, pixel)
+        }
+      :pass => result.event is :passed
+      :resign => result.event is :resigned
+    }
+  }
+
+  // A stroke has just the gaps that were asked for, and nothing else puts ink or a gap anywhere.
+  claim if move is not :draw(_, _) { @canvas.ground == before.ground }
   claim if succeeds and move is :draw(drawn, gaps) {
-    every pixel in drawn.pixels { (@canvas.ground[pixel] is :gap(_)) == gaps.has(pixel) }
+    every pixel: Pixel {
+      @canvas.ground[pixel]
+        == if not drawn.pixels.has(pixel) {
+          before.ground[pixel]
+        } else if gaps.has(pixel) {
+          :gap(result.side)
+        } else {
+          :ink(result.side)
+        }
+    }
   }
 
   // A pour paints exactly the pixels that open edges connect to it, and nothing else paints any.
-  claim if move is not :pour(_) { @canvas.paint == (old self).canvas.paint }
+  claim if move is not :pour(_) { @canvas.paint == before.paint }
   claim if succeeds and move is :pour(at) {
     result.event is :poured(pour) and every pixel: Pixel {
       @canvas.paint[pixel]
-        == if connected((old self).canvas.open_pixels(), at, pixel) {
+        == if connected(before.open_pixels(), at, pixel) {
           Paint { side: result.side, held: pour.held }
         } else {
-          (old self).canvas.paint[pixel]
+          before.paint[pixel]
         }
     }
   }
@@ -48,16 +80,21 @@ pub fn Game.play(edit self, move: Move) -> Turn {
         == if drawn.pixels.has(pixel) {
           :ink(result.side)
         } else {
-          (old self).canvas.seen_by(result.side.other()).ground[pixel]
+          before.seen_by(result.side.other()).ground[pixel]
         }
     }
   }
 
-  // Only a pour scores, and only for the side that poured.
+  // Only a pour scores, and only for the side that poured. It wins its region's size if the canvas
+  // holds it, and otherwise loses as much.
   claim if succeeds {
     every side: Side {
-      @history.score(side) - (old @history).score(side) == match result.event {
-        :poured(pour) if side == result.side => if pour.held { pour.stake } else { -pour.stake }
+      @history.score(side) - (old @history).score(side) == match move {
+        :pour(at) if side == result.side => if before.would_hold(at) {
+          before.size_at(at)
+        } else {
+          -before.size_at(at)
+        }
         else => 0
       }
     }
