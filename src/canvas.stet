@@ -59,7 +59,13 @@ pub spec fn keeps_paint(before: Canvas, after: Canvas) -> Bool {
   }
 }
 
+pub spec fn Canvas.is_untouched(self) -> Bool {
+  every pixel: Pixel { @ground[pixel] is :blank | :frame and @paint[pixel] is none }
+}
+
 pub fn Canvas.new(is_frame: Mask) -> Canvas {
+  claim result.is_untouched()
+
   var ground: [Ground; pixel_count] = [:blank; pixel_count]
   for pixel in 0..pixel_count {
     if is_frame[pixel] { ground[pixel] = :frame }
@@ -70,6 +76,8 @@ pub fn Canvas.new(is_frame: Mask) -> Canvas {
 
 // Returns a canvas of six panels, each 7 to 9 pixels wide and 5 to 7 high.
 pub fn Canvas.with_panels(edit rng: random.Rng) -> Canvas {
+  claim result.is_untouched()
+
   left_line = rng.between(7, 9)
   right_line = rng.between(max(left_line + 8, 16), min(left_line + 10, 18))
   shelves = [rng.between(5, 7), rng.between(5, 7), rng.between(5, 7)]
@@ -134,11 +142,13 @@ pub fn Canvas.seen_by(self, viewer: Side) -> Canvas {
   Canvas { ground, paint: @paint }
 }
 
+pub spec fn Canvas.can_draw(self, drawn: Stroke, gaps: [Pixel]) -> Bool {
+  (every pixel in drawn.pixels { @is_free(pixel) }) and every gap in gaps { drawn.pixels.has(gap) }
+}
+
 // Inks the stroke's pixels, apart from `gaps`.
 pub fn Canvas.draw(edit self, side: Side, drawn: Stroke, gaps: [Pixel]) {
-  claim succeeds
-    == (drawn.pixels.all(pixel => (old self).is_free(pixel))
-      and gaps.all(gap => drawn.pixels.has(gap)))
+  claim succeeds == (old self).can_draw(drawn, gaps)
   claim if fails { self == old self }
   claim @paint == old @paint
   claim if succeeds {
@@ -152,6 +162,11 @@ pub fn Canvas.draw(edit self, side: Side, drawn: Stroke, gaps: [Pixel]) {
           (old self).ground[pixel]
         }
     }
+  }
+
+  claim if succeeds {
+    @gaps_left(side) == (old self).gaps_left(side) - drawn.pixels.count(pixel => gaps.has(pixel))
+      and @gaps_left(side.other()) == (old self).gaps_left(side.other())
   }
 
   if drawn.pixels.first_where(pixel => not @is_free(pixel)) is some(pixel) {
@@ -174,6 +189,10 @@ pub fn Canvas.draw(edit self, side: Side, drawn: Stroke, gaps: [Pixel]) {
         }
     }
 
+    invariant @gaps_left(side)
+      == (old self).gaps_left(side) - drawn.pixels[..at].count(other => gaps.has(other))
+    invariant @gaps_left(side.other()) == (old self).gaps_left(side.other())
+
     @ground[pixel] = if gaps.has(pixel) { :gap(side) } else { :ink(side) }
   }
 }
@@ -192,6 +211,10 @@ pub fn holds(blank: Mask, shape: [Pixel], reached: [Pixel]) -> Bool {
 // The size of the region that looks closed around `at`, as it would be if no stroke had a gap.
 pub spec fn Canvas.size_at(self, at: Pixel) -> Int { region_size(@blank_pixels(), at) }
 
+pub spec fn Canvas.can_pour(self, at: Pixel) -> Bool {
+  @is_free(at) and @size_at(at) <= limits.max_shape_size
+}
+
 // Paint that's poured at `at` would reach no blank pixel outside that region.
 pub spec fn Canvas.would_hold(self, at: Pixel) -> Bool {
   every pixel: Pixel {
@@ -203,7 +226,7 @@ pub spec fn Canvas.would_hold(self, at: Pixel) -> Bool {
 
 pub fn Canvas.pour(edit self, side: Side, at: Pixel) -> Pour {
   spec open = (old @open_pixels())
-  claim succeeds == ((old self).is_free(at) and (old self).size_at(at) <= limits.max_shape_size)
+  claim succeeds == (old self).can_pour(at)
   claim if fails { self == old self }
   claim @ground == old @ground
   claim if succeeds {

@@ -3,6 +3,7 @@ import ./canvas { Canvas, Paint, Side, is_hidden_from, keeps_lines, keeps_paint 
 import ./flood { connected }
 import ./grid { Pixel }
 import ./history { Event, History, Turn }
+import ./limits
 import ./refusal { Refusal }
 import ./stroke { Stroke }
 
@@ -12,21 +13,52 @@ pub type Game { canvas: Canvas, pub readonly history: History = History {} }
   claim every method {
     keeps_lines((old self).canvas, @canvas) and keeps_paint((old self).canvas, @canvas)
   }
+  // Neither side has used more than its share.
+  claim every side: Side {
+    @history.strokes_left(side) >= 0 and @canvas.gaps_left(side) >= 0
+  }
 
 pub fn Game.new(take canvas: Canvas) -> Game {
+  proved require canvas.is_untouched()
   claim result.canvas == canvas and result.history.turns.is_empty()
-  claim every side: Side { result.history.score(side) == 0 }
+  claim result.history.next_side() is :player and not result.history.is_over()
+  claim every side: Side {
+    result.history.score(side) == 0
+      and result.history.strokes_left(side) == limits.strokes_per_side
+      and result.canvas.gaps_left(side) == limits.gaps_per_side
+  }
 
   Game { canvas }
+}
+
+// Whether the rules let the side whose turn it is make this move.
+pub spec fn is_legal(canvas: Canvas, history: History, move: Move) -> Bool {
+  side = history.next_side()
+  not history.is_over() and match move {
+    :draw(drawn, gaps) => canvas.can_draw(drawn, gaps)
+      and history.strokes_left(side) > 0
+      and drawn.pixels.count(pixel => gaps.has(pixel)) <= canvas.gaps_left(side)
+    :pour(at) => canvas.can_pour(at)
+    :pass | :resign => true
+  }
 }
 
 // Makes a move for the side whose turn it is.
 pub fn Game.play(edit self, move: Move) -> Turn {
   spec before = (old self).canvas
+  claim succeeds == is_legal(before, old @history, move)
   claim if fails { self == old self }
   claim if (old @history).is_over() { fails }
   claim if succeeds {
     result.side == (old @history).next_side() and @history.turns == (old @history).turns + [result]
+  }
+
+  // The sides take turns, until one resigns or both pass.
+  claim if succeeds {
+    @history.next_side() != result.side
+      and @history.ends_in_pass() == (move is :pass)
+      and @history.is_over()
+        == (move is :resign or (move is :pass and (old @history).ends_in_pass()))
   }
 
   // The turn records the move that was made, and what the canvas made of it.
@@ -82,6 +114,19 @@ pub fn Game.play(edit self, move: Move) -> Turn {
         } else {
           before.seen_by(result.side.other()).ground[pixel]
         }
+    }
+  }
+
+  // A stroke uses up one of its side's strokes, and as many of its gaps as it has.
+  claim if succeeds {
+    every side: Side {
+      strokes_used = (old @history).strokes_left(side) - @history.strokes_left(side)
+      gaps_used = before.gaps_left(side) - @canvas.gaps_left(side)
+      match move {
+        :draw(drawn, gaps) if side == result.side =>
+          strokes_used == 1 and gaps_used == drawn.pixels.count(pixel => gaps.has(pixel))
+        else => strokes_used == 0 and gaps_used == 0
+      }
     }
   }
 
