@@ -1,6 +1,6 @@
 // The shared canvas, and what drawing and pouring do to it.
 import random
-import ./flood { connected, connects_one_further, flood, region_size, regions, stays_inside }
+import ./flood { connected, flood, is_region, region_size, regions }
 import ./grid { Mask, Pixel, mask_where, pixel_count, share_edge }
 import ./limits
 import ./refusal { Refusal }
@@ -109,12 +109,36 @@ pub fn Canvas.open_pixels(self) -> Mask {
   mask_where(pixel => @ground[pixel] is :blank | :gap(_))
 }
 
-// Returns the regions that can be poured.
-pub fn Canvas.shapes(self) -> List<List<Pixel>> {
-  regions(@free_pixels()).filter(region => region.size <= limits.max_shape_size)
+// `shape` is the region that a pour at its first pixel would be a bet on.
+pub spec fn Canvas.is_shape(self, shape: [Pixel]) -> Bool {
+  is_region(@blank_pixels(), shape) and @can_pour(shape[0])
 }
 
-pub fn Canvas.free_pixels(self) -> Mask { mask_where(pixel => @is_free(pixel)) }
+// Returns the regions that can be poured.
+pub fn Canvas.shapes(self) -> List<List<Pixel>> {
+  claim every shape in result { @is_shape(shape) }
+
+  // Each pixel that can be poured at is in just one of them, and no other pixel is in any.
+  claim every pixel: Pixel {
+    result.count(shape => shape.has(pixel)) == if @can_pour(pixel) { 1 } else { 0 }
+  }
+
+  found = regions(@free_pixels())
+  prove every region in found {
+    is_region(@blank_pixels(), region)
+      and every pixel in region { @is_free(pixel) and @size_at(pixel) == region.size }
+  } by {
+    is_one_region(self, region)
+  }
+
+  found.filter(region => region.size <= limits.max_shape_size)
+}
+
+pub fn Canvas.free_pixels(self) -> Mask {
+  claim every pixel: Pixel { result[pixel] == @is_free(pixel) }
+
+  mask_where(pixel => @is_free(pixel))
+}
 
 pub fn Canvas.gaps_left(self, side: Side) -> Int {
   limits.gaps_per_side - @ground.count(ground => ground == :gap(side))
@@ -251,12 +275,7 @@ pub fn Canvas.pour(edit self, side: Side, at: Pixel) -> Pour {
   reached = flood(@open_pixels(), at)
   held = holds(@blank_pixels(), shape, reached)
   proof only_reaches_dry_pixels(self, at)
-  prove every a: Pixel, b: Pixel {
-    if connected(open, at, a) and share_edge(a, b) and open[b] { connected(open, at, b) }
-  } by {
-    connects_one_further(open, at, a, b)
-  }
-
+  proof flood.spreads(open, at)
   for done, pixel in reached {
     invariant every other: Pixel {
       @paint[other]
@@ -269,15 +288,6 @@ pub fn Canvas.pour(edit self, side: Side, at: Pixel) -> Pour {
   Pour { at, stake: shape.size, held, reached }
 }
 
-fn Canvas.dry_pixels(self) -> Mask {
-  claim every pixel: Pixel {
-    result[pixel] == (@paint[pixel] is none and lets_paint_in(@ground[pixel]))
-  }
-
-  open = @open_pixels()
-  mask_where(pixel => open[pixel] and @paint[pixel] is none)
-}
-
 proof fn only_reaches_dry_pixels(canvas: Canvas, at: Pixel) {
   require canvas.is_free(at)
   claim every pixel: Pixel {
@@ -288,5 +298,23 @@ proof fn only_reaches_dry_pixels(canvas: Canvas, at: Pixel) {
 
   // Earlier paint went everywhere that it could, so no open edge leads from a dry pixel to a wet
   // one.
-  stays_inside(canvas.open_pixels(), canvas.dry_pixels(), at)
+  flood.stays_within(
+    canvas.open_pixels(),
+    at,
+    pixel => canvas.paint[pixel] is none and lets_paint_in(canvas.ground[pixel]),
+  )
+}
+
+// Paint never covers just a part of a region, so a region of dry pixels is one of blank pixels too.
+proof fn is_one_region(canvas: Canvas, region: [Pixel]) {
+  require is_region(canvas.free_pixels(), region)
+  claim is_region(canvas.blank_pixels(), region)
+  claim every pixel in region {
+    canvas.is_free(pixel) and canvas.size_at(pixel) == region.size
+  } by {
+    flood.same_from_anywhere(canvas.blank_pixels(), region[0], pixel)
+  }
+
+  flood.stays_within(canvas.free_pixels(), region[0], pixel => canvas.is_free(pixel))
+  flood.same_reach(canvas.free_pixels(), canvas.blank_pixels(), region[0])
 }

@@ -33,6 +33,7 @@ pub fn flood(open: Mask, start: Pixel) -> List<Pixel> {
   claim every pixel: Pixel { result.has(pixel) == connected(open, start, pixel) }
   claim every i in 0..result.size, j in 0..i { result[i] != result[j] }
   claim result.size == region_size(open, start)
+  claim result.size > 0 and result[0] == start
 
   var reached: List<Pixel> = [start], is_reached: Mask = [false; pixel_count], done = 0
   is_reached[start] = true
@@ -69,19 +70,53 @@ pub fn flood(open: Mask, start: Pixel) -> List<Pixel> {
     done += 1
   }
 
-  proof stays_inside(open, is_reached, start)
+  proof stays_within(open, start, pixel => is_reached[pixel])
   proof counts_members(reached)
   reached
+}
+
+// `pixels` is all that's connected to its first pixel, with none repeated.
+pub spec fn is_region(open: Mask, pixels: [Pixel]) -> Bool {
+  pixels.size > 0
+    and open[pixels[0]]
+    and pixels.size == region_size(open, pixels[0])
+    and every pixel: Pixel { pixels.has(pixel) == connected(open, pixels[0], pixel) }
 }
 
 // Divides the open pixels into connected regions. Each begins with its first pixel in reading
 // order.
 pub fn regions(open: Mask) -> List<List<Pixel>> {
+  claim every region in result { is_region(open, region) }
+  claim every pixel: Pixel {
+    result.count(region => region.has(pixel)) == if open[pixel] { 1 } else { 0 }
+  }
+
   var found = List<List<Pixel>>(), is_found: Mask = [false; pixel_count]
   for start in 0..pixel_count {
+    invariant every region in found { is_region(open, region) }
+    invariant every pixel: Pixel {
+      found.count(region => region.has(pixel)) == if is_found[pixel] { 1 } else { 0 }
+    }
+
+    invariant every pixel: Pixel {
+      if is_found[pixel] { open[pixel] } else { pixel >= start or not open[pixel] }
+    }
+
+    invariant is_sealed(open, is_found)
+
     if is_found[start] or not open[start] { continue }
     region = flood(open, start)
-    for pixel in region { is_found[pixel] = true }
+    spec found_before = is_found
+    proof stays_within(open, start, pixel => open[pixel] and not found_before[pixel])
+    proof spreads(open, start)
+    for at, pixel in region {
+      invariant every other: Pixel {
+        is_found[other] == (found_before[other] or region[..at].has(other))
+      }
+
+      is_found[pixel] = true
+    }
+
     found.push(region)
   }
 
@@ -89,11 +124,83 @@ pub fn regions(open: Mask) -> List<List<Pixel>> {
 }
 
 // Paint that's poured inside a sealed set of pixels never leaves it.
-pub proof fn stays_inside(open: Mask, inside: Mask, start: Pixel) {
-  require is_sealed(open, inside), inside[start]
-  claim every pixel: Pixel {
-    if connected(open, start, pixel) { inside[pixel] }
+pub proof fn stays_within(open: Mask, start: Pixel, is_inside: fn(Pixel) -> Bool) {
+  require is_inside(start)
+  require every a: Pixel, b: Pixel {
+    if is_inside(a) and share_edge(a, b) and open[b] { is_inside(b) }
   }
+
+  claim every pixel: Pixel {
+    if connected(open, start, pixel) { is_inside(pixel) }
+  } by {
+    prove every route: Route {
+      if leads(open, route.path, start, pixel) { is_inside(pixel) }
+    } by {
+      path_stays_within(open, route.path, route.path.size - 1, is_inside)
+    }
+  }
+}
+
+proof fn path_stays_within(open: Mask, path: [Pixel], at: Int, is_inside: fn(Pixel) -> Bool) {
+  require is_path(open, path), 0 <= at < path.size, is_inside(path[0])
+  require every a: Pixel, b: Pixel {
+    if is_inside(a) and share_edge(a, b) and open[b] { is_inside(b) }
+  }
+
+  claim is_inside(path[at])
+
+  if at > 0 { path_stays_within(open, path, at - 1, is_inside) }
+}
+
+// Paint covers its start, and crosses each open edge that it comes to.
+pub proof fn spreads(open: Mask, start: Pixel) {
+  claim connected(open, start, start)
+  claim every a: Pixel, b: Pixel {
+    if connected(open, start, a) and share_edge(a, b) and open[b] { connected(open, start, b) }
+  } by {
+    connects_one_further(open, start, a, b)
+  }
+
+  connects_to_itself(open, start)
+}
+
+// It makes no difference where in a region the paint is poured.
+pub proof fn same_from_anywhere(open: Mask, a: Pixel, b: Pixel) {
+  require open[a], connected(open, a, b)
+  claim open[b]
+  claim every pixel: Pixel { connected(open, a, pixel) == connected(open, b, pixel) }
+  claim region_size(open, a) == region_size(open, b)
+
+  spreads(open, a)
+  spreads(open, b)
+  stays_within(open, b, pixel => connected(open, a, pixel))
+  stays_within(open, a, pixel => open[pixel])
+
+  // An edge between two open pixels can be crossed either way, so `b` reaches `a` too.
+  stays_within(open, a, pixel => open[pixel] and connected(open, b, pixel) == connected(open, b, a))
+  stays_within(open, a, pixel => connected(open, b, pixel))
+}
+
+// Paint goes the same way under two masks, if they agree wherever it touches.
+pub proof fn same_reach(open: Mask, other: Mask, start: Pixel) {
+  require every a: Pixel, b: Pixel {
+    if connected(open, start, a) and share_edge(a, b) { open[b] == other[b] }
+  }
+
+  claim every pixel: Pixel {
+    connected(open, start, pixel) == connected(other, start, pixel)
+  }
+
+  claim region_size(open, start) == region_size(other, start)
+
+  spreads(open, start)
+  spreads(other, start)
+  stays_within(other, start, pixel => connected(open, start, pixel))
+  stays_within(
+    open,
+    start,
+    pixel => connected(open, start, pixel) and connected(other, start, pixel),
+  )
 }
 
 proof fn follows(open: Mask, route: Route, from: Pixel, to: Pixel) {
@@ -101,13 +208,13 @@ proof fn follows(open: Mask, route: Route, from: Pixel, to: Pixel) {
   claim connected(open, from, to)
 }
 
-pub proof fn connects_to_itself(open: Mask, start: Pixel) {
+proof fn connects_to_itself(open: Mask, start: Pixel) {
   claim connected(open, start, start)
 
   follows(open, Route { path: [start] }, start, start)
 }
 
-pub proof fn connects_one_further(open: Mask, start: Pixel, here: Pixel, next: Pixel) {
+proof fn connects_one_further(open: Mask, start: Pixel, here: Pixel, next: Pixel) {
   require connected(open, start, here), share_edge(here, next), open[next]
   claim connected(open, start, next)
 
