@@ -318,3 +318,10 @@ proof fn is_one_region(canvas: Canvas, region: [Pixel]) {
   flood.stays_within(canvas.free_pixels(), region[0], pixel => canvas.is_free(pixel))
   flood.same_reach(canvas.free_pixels(), canvas.blank_pixels(), region[0])
 }
+
+// Hiding the other side's gaps changes nothing that a move's legality depends on.
+pub proof fn looks_alike(canvas: Canvas, viewer: Side) {
+  spec seen = canvas.seen_by(viewer)
+  claim identical(seen.blank_pixels(), canvas.blank_pixels())
+  claim seen.gaps_left(viewer) == canvas.gaps_left(viewer)
+}

@@ -1,6 +1,6 @@
 // The computer's turn: whether to pour, draw or pass.
 import random
-import ./game { Game, Move, View, differ_only_in_secrets }
+import ./game { Game, Move, View, differ_only_in_secrets, view_decides_legality }
 import ./grid { Pixel }
 import ./sketch { best_sketch }
 import ./suspicion { Suspicion, weak_spots }
@@ -36,6 +36,9 @@ fn is_private(view: View, bet: Bet) -> Bool {
 
 // Chooses a move for the side whose view this is.
 pub fn decide(view: View, edit rng: random.Rng) -> Decision {
+  claim if view.is_to_move() { view.allows(result.move) }
+  claim result.move is not :resign
+
   suspicion = Suspicion(view, edit rng)
   blank = view.canvas.blank_pixels()
   var bets = view.canvas.shapes().map(shape => Bet {
@@ -74,8 +77,12 @@ pub fn decide(view: View, edit rng: random.Rng) -> Decision {
 
 // The same seed and the same view always give the same decision.
 pub fn take_turn(game: Game, seed: u64) -> Decision {
+  claim if game.is_turn_of(:computer) { game.allows(result.move) }
+
   var rng = random.stream(seed, game.history.turns.size)
-  decide(game.view(:computer), edit rng)
+  decision = decide(game.view(:computer), edit rng)
+  proof view_decides_legality(game, decision.move)
+  decision
 }
 
 // Moving, adding or removing the player's undiscovered gaps changes neither the computer's move nor

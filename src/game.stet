@@ -176,6 +176,27 @@ pub fn Game.view(self, side: Side) -> View {
   View { side, canvas: @canvas.seen_by(side), history: @history }
 }
 
+pub spec fn View.allows(self, move: Move) -> Bool { is_legal(@canvas, @history, move) }
+
+// It's this side's turn, in a game that has kept to the limit on gaps.
+pub spec fn View.is_to_move(self) -> Bool {
+  @history.next_side() == @side and not @history.is_over() and @canvas.gaps_left(@side) >= 0
+}
+
+pub spec fn Game.allows(self, move: Move) -> Bool { is_legal(@canvas, @history, move) }
+
+pub fn Game.is_turn_of(self, side: Side) -> Bool {
+  @history.next_side() == side and not @history.is_over()
+}
+
+// A side can tell from its own view whether the referee will accept a move.
+pub proof fn view_decides_legality(game: Game, move: Move) {
+  claim game.view(game.history.next_side()).allows(move) == game.allows(move)
+  claim game.view(game.history.next_side()).is_to_move() == not game.history.is_over()
+
+  canvas.looks_alike(game.canvas, game.history.next_side())
+}
+
 // Returns the real canvas, once the game is over.
 pub fn Game.final_canvas(self) -> Canvas? {
   claim result == if @history.is_over() { some(@canvas) } else { none }

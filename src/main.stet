@@ -54,6 +54,9 @@ fn player_turn(edit game: Game, edit input: io.Reader, has_color: Bool) {
 }
 
 fn computer_turn(edit game: Game, seed: u64) {
+  proved require game.is_turn_of(:computer)
+  claim Game.play never failed
+
   decision = computer.take_turn(game, seed)
   play_and_tell(edit game, decision.move) catch refusal {
     panic("the computer's move was refused: {refusal}")

@@ -2,25 +2,44 @@
 import random
 import ./flood { regions }
 import ./game { Move, View }
-import ./grid { Mask, Pixel, pixel_count }
+import ./grid { Mask, Pixel, column_of, pixel_count, row_of }
 import ./limits
 import ./stroke { Stroke }
 import ./suspicion { Suspicion, weak_spots }
 
 fn free_neighbor(free: Mask, pixel: Pixel, across: Int, down: Int) -> Pixel? {
-  next = try grid.pixel_at(grid.column_of(pixel) + across, grid.row_of(pixel) + down)
+  next = try grid.pixel_at(column_of(pixel) + across, row_of(pixel) + down)
   if free[next] { next } else { none }
 }
 
 // Returns the strokes that run from one line or edge to another.
 fn cuts(free: Mask) -> List<Stroke> {
+  claim every drawn in result, pixel in drawn.pixels { free[pixel] }
+
   var found = List<Stroke>()
   for from in 0..pixel_count {
+    invariant every drawn in found, pixel in drawn.pixels { free[pixel] }
+
     if not free[from] { continue }
     for (across, down) in [(1, 0), (0, 1), (1, 1), (-1, 1)] {
+      invariant every drawn in found, pixel in drawn.pixels { free[pixel] }
+
       if free_neighbor(free, from, -across, -down) is not none { continue }
       var to: Pixel = from
-      while free_neighbor(free, to, across, down) is some(next) { to = next }
+      spec var steps = 0
+      while free_neighbor(free, to, across, down) is some(next) {
+        invariant steps >= 0
+          and column_of(to) == column_of(from) + steps * across
+          and row_of(to) == row_of(from) + steps * down
+        invariant every at in 0..=steps {
+          grid.pixel_at(column_of(from) + at * across, row_of(from) + at * down) is some(pixel)
+            and free[pixel]
+        }
+
+        to = next
+        spec steps += 1
+      }
+
       found.push(Stroke(from, to) catch _ { continue })  // It may be too long.
     }
   }
@@ -56,9 +75,13 @@ data Plan { drawn: Stroke, worth: F64, hiding_places: List<Pixel> }
 data Prize { value: F64, spots: List<Pixel> }
 
 fn plan(view: View, suspicion: Suspicion, odds: Odds, free_before: Mask, drawn: Stroke) -> Plan {
+  claim result.drawn == drawn and every place in result.hiding_places { drawn.pixels.has(place) }
+
   var free = free_before, worth = 0.0, prizes = List<Prize>()
   for pixel in drawn.pixels { free[pixel] = false }
   for shape in regions(free) {
+    invariant every prize in prizes, spot in prize.spots { drawn.pixels.has(spot) }
+
     if shape.size > limits.max_shape_size or not borders(drawn, shape) { continue }
     spots = weak_spots(free, shape)
     own = spots.filter(spot => view.canvas.ground[spot].owner() == view.side)
@@ -99,6 +122,10 @@ pub data Sketch { move: Move, worth: F64 }
 
 // Returns the most promising stroke, or none if there's none left to draw.
 pub fn best_sketch(view: View, suspicion: Suspicion, edit rng: random.Rng) -> Sketch? {
+  claim if view.is_to_move() and result is some(best) {
+    best.move is :draw(_, _) and view.allows(best.move)
+  }
+
   if view.history.strokes_left(view.side) <= 0 { return none }
   call = call_rate(view)
   has_gap = view.canvas.gaps_left(view.side) > 0
@@ -112,5 +139,14 @@ pub fn best_sketch(view: View, suspicion: Suspicion, edit rng: random.Rng) -> Sk
   chosen = plans[try ranks.find_max_by(rank => rank)]
   var gaps = List<Pixel>()
   if rng.chance(odds.bluff) and rng.choice(chosen.hiding_places) is some(gap) { gaps.push(gap) }
+  prove if not has_gap { gaps.is_empty() }
+  prove gaps.size <= 1
+  proof uses_no_more_than_named(chosen.drawn, gaps)
   Sketch { move: :draw(chosen.drawn, gaps), worth: chosen.worth }
+}
+
+proof fn uses_no_more_than_named(drawn: Stroke, gaps: [Pixel]) {
+  claim drawn.pixels.count(pixel => gaps.has(pixel)) <= gaps.size
+
+  pigeonhole(drawn.pixels.filter(pixel => gaps.has(pixel)), pixel => pixel, gaps)
 }
