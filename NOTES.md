@@ -21,7 +21,7 @@
 - A gap is discovered when paint reaches it. Paint that fills a gap and gets no further still holds, and the gap's pixel scores nothing.
 - Your own gaps leak your own paint, and you aren't warned. Scores can be negative, and equal scores are a tie.
 - With no strokes left and nothing to pour, you pass automatically.
-- If you pass while the computer is ahead, it pours only what it's sure of, and otherwise passes to win.
+- If you pass while the computer is ahead, it pours only what it's sure of, and otherwise passes to win. It's sure of a shape that would hold even if every pixel that might be a hidden gap of yours were one.
 - After a pour that it wasn't sure of, the computer says what chance it gave it.
 - The end of the input resigns, as `quit` does. Resigning loses whatever the score, and still shows the final picture.
 - Commands ignore case, and an empty line is `look`.

@@ -325,3 +325,11 @@ pub proof fn looks_alike(canvas: Canvas, viewer: Side) {
   claim identical(seen.blank_pixels(), canvas.blank_pixels())
   claim seen.gaps_left(viewer) == canvas.gaps_left(viewer)
 }
+
+// A hidden gap is missing from the viewer's count of the other side's gaps.
+pub proof fn hidden_gap_is_unaccounted_for(canvas: Canvas, pixel: Pixel, viewer: Side) {
+  spec rival = viewer.other()
+  claim if is_hidden_from(canvas, pixel, viewer) {
+    canvas.seen_by(viewer).gaps_left(rival) > canvas.gaps_left(rival)
+  }
+}

@@ -1,9 +1,11 @@
 // The computer's turn: whether to pour, draw or pass.
 import random
-import ./game { Game, Move, View, differ_only_in_secrets, view_decides_legality }
+import ./game {
+  Game, Move, View, differ_only_in_secrets, view_allows_for_the_truth, view_decides_legality,
+}
 import ./grid { Pixel }
 import ./sketch { best_sketch }
-import ./suspicion { Suspicion, weak_spots }
+import ./suspicion { Suspicion, is_sure, weak_spots }
 
 // How often it leaves its own solid shape for a turn, so that waiting doesn't always mean a gap.
 const slow_play_rate = 0.2
@@ -38,6 +40,9 @@ fn is_private(view: View, bet: Bet) -> Bool {
 pub fn decide(view: View, edit rng: random.Rng) -> Decision {
   claim if view.is_to_move() { view.allows(result.move) }
   claim result.move is not :resign
+  claim if view.history.can_win_by_passing(view.side) {
+    result.move is :pass or (result.move is :pour(at) and view.cannot_leak(at))
+  }
 
   suspicion = Suspicion(view, edit rng)
   blank = view.canvas.blank_pixels()
@@ -52,7 +57,8 @@ pub fn decide(view: View, edit rng: random.Rng) -> Decision {
   // After the other side's pass, a pass of its own would settle the game.
   winner_by_pass = if view.history.ends_in_pass() { view.history.leader() } else { none }
   if winner_by_pass == view.side {
-    sure = bets.first_where(bet => bet.hold_chance == 1.0) else return Decision { move: :pass }
+    // The samples can all miss an unlikely gap, so a chance of 1 isn't enough here.
+    sure = bets.first_where(bet => is_sure(view, bet.shape)) else return Decision { move: :pass }
     return sure.taken()
   }
 
@@ -78,10 +84,14 @@ pub fn decide(view: View, edit rng: random.Rng) -> Decision {
 // The same seed and the same view always give the same decision.
 pub fn take_turn(game: Game, seed: u64) -> Decision {
   claim if game.is_turn_of(:computer) { game.allows(result.move) }
+  claim if game.history.can_win_by_passing(:computer) {
+    result.move is :pass or (result.move is :pour(at) and game.would_hold(at))
+  }
 
   var rng = random.stream(seed, game.history.turns.size)
   decision = decide(game.view(:computer), edit rng)
   proof view_decides_legality(game, decision.move)
+  proof view_allows_for_the_truth(game, :computer)
   decision
 }
 

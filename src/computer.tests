@@ -31,6 +31,25 @@ test "when it's ahead and the player passes, it takes the win" {
   expect take_turn(ahead, 1).move == :pass
 }
 
+// The computer leads by a point, and the player has passed. Three strokes wall a1 in, so few
+// samples have gaps that line up.
+test "it doesn't risk a won game on a leak that its samples happened to miss" {
+  moves: List<Move> = [
+    draw("b1 b6", "b1"),
+    draw("z2 y1"),
+    draw("c1 c6", "c1"),
+    pour("z1"),
+    draw("d1 d6", "d1"),
+    draw("a2 a2"),
+    :pass,
+  ]
+  expect pour_count(moves) == 0
+}
+
+test "it adds a shape that can't leak to a won game" {
+  expect pour_count([draw("z2 y1"), pour("z1"), draw("m5 m6"), draw("a5 e1"), :pass]) == 40
+}
+
 test "rather than lose by passing, it takes a long shot" {
   var moves: List<Move> = [draw("a5 e1"), draw("z2 y1"), pour("z1")]
   for row in 2..=limits.strokes_per_side { moves.append([draw("m{row} m{row}"), :pass]) }

@@ -183,6 +183,19 @@ pub spec fn View.is_to_move(self) -> Bool {
   @history.next_side() == @side and not @history.is_over() and @canvas.gaps_left(@side) >= 0
 }
 
+// A pour at `at` holds on every canvas that would look like this one.
+pub spec fn View.cannot_leak(self, at: Pixel) -> Bool {
+  opaque
+  every real: Canvas {
+    if @could_be(real) { real.would_hold(at) }
+  }
+}
+
+pub spec fn View.could_be(self, real: Canvas) -> Bool {
+  real.seen_by(@side) == @canvas and real.gaps_left(@side.other()) >= 0
+}
+
+pub spec fn Game.would_hold(self, at: Pixel) -> Bool { @canvas.would_hold(at) }
 pub spec fn Game.allows(self, move: Move) -> Bool { is_legal(@canvas, @history, move) }
 
 pub fn Game.is_turn_of(self, side: Side) -> Bool {
@@ -195,6 +208,14 @@ pub proof fn view_decides_legality(game: Game, move: Move) {
   claim game.view(game.history.next_side()).is_to_move() == not game.history.is_over()
 
   canvas.looks_alike(game.canvas, game.history.next_side())
+}
+
+pub proof fn view_allows_for_the_truth(game: Game, viewer: Side) {
+  claim every at: Pixel {
+    if game.view(viewer).cannot_leak(at) { game.would_hold(at) }
+  }
+
+  prove game.view(viewer).could_be(game.canvas)
 }
 
 // Returns the real canvas, once the game is over.

@@ -48,7 +48,20 @@ pub fn History.is_over(self) -> Bool {
 
 // Returns the side that wins if the game ends here, or none for a tie.
 pub fn History.leader(self) -> Side? {
+  claim every side: Side {
+    (result == side)
+      == if @turns.last() is some(turn) and turn.event is :resigned {
+        turn.side != side
+      } else {
+        @score(side) > @score(side.other())
+      }
+  }
+
   if @turns.last() is some(Turn { side, event: :resigned }) { return side.other() }
   lead = @score(:player) - @score(:computer)
   if lead > 0 { :player } else if lead < 0 { :computer } else { none }
+}
+
+pub spec fn History.can_win_by_passing(self, side: Side) -> Bool {
+  @ends_in_pass() and @score(side) > @score(side.other())
 }

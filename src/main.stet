@@ -57,6 +57,9 @@ fn computer_turn(edit game: Game, seed: u64) {
   proved require game.is_turn_of(:computer)
   claim Game.play never failed
 
+  // It never throws away a game that it could have won by passing.
+  claim if (old game).history.can_win_by_passing(:computer) { game.history.leader() == :computer }
+
   decision = computer.take_turn(game, seed)
   play_and_tell(edit game, decision.move) catch refusal {
     panic("the computer's move was refused: {refusal}")

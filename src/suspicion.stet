@@ -2,7 +2,7 @@
 // most in those that explain the shapes which that side has left unpoured.
 import random
 import ./canvas { Canvas, holds }
-import ./flood { flood, regions }
+import ./flood { connected, flood, regions }
 import ./game { View }
 import ./grid { Mask, Pixel, pixel_count }
 import ./limits
@@ -107,6 +107,41 @@ fn may_be_gap(seen: Canvas, pixel: Pixel) -> Bool {
       .any(next => next is some(beside) and seen.paint[beside] is not none)
 }
 
+// Returns the pixels that would be open if the other side had a gap wherever it might have one.
+fn worst_case(view: View) -> Mask {
+  seen = view.canvas
+  rival = view.side.other()
+  open = seen.open_pixels()
+  has_unfound = seen.gaps_left(rival) > 0
+  grid.mask_where(
+    pixel => open[pixel]
+      or (has_unfound and seen.ground[pixel] == :ink(rival) and may_be_gap(seen, pixel))
+  )
+}
+
+// Whether the shape holds wherever the other side's hidden gaps lie. It takes no samples.
+pub fn is_sure(view: View, shape: [Pixel]) -> Bool {
+  claim if result and view.canvas.is_shape(shape) { view.cannot_leak(shape[0]) }
+
+  open = worst_case(view)
+  reached = flood(open, shape[0])
+  prove every real: Canvas, pixel: Pixel {
+    if view.could_be(real) and connected(real.open_pixels(), shape[0], pixel) { reached.has(pixel) }
+  } by {
+    covers_the_truth(view, real)
+    flood.spreads(open, shape[0])
+    flood.stays_within(real.open_pixels(), shape[0], wet => connected(open, shape[0], wet))
+  }
+
+  prove every real: Canvas {
+    if view.could_be(real) { identical(real.blank_pixels(), view.canvas.blank_pixels()) }
+  } by {
+    canvas.looks_alike(real, view.side)
+  }
+
+  holds(view.canvas.blank_pixels(), shape, reached)
+}
+
 // One way that the hidden gaps could lie, as the pixels that would then be open.
 data Guess { open: Mask, weight: F64 }
 
@@ -152,4 +187,13 @@ pub fn Suspicion.hold_chance(self, shape: [Pixel]) -> F64 {
 // Returns the chance that none of these pixels is a gap.
 pub fn Suspicion.solid_chance(self, spots: [Pixel]) -> F64 {
   @chance_that(open => spots.all(spot => not open[spot]))
+}
+
+proof fn covers_the_truth(view: View, real: Canvas) {
+  require view.could_be(real)
+  claim every pixel: Pixel {
+    if real.open_pixels()[pixel] { worst_case(view)[pixel] }
+  } by {
+    canvas.hidden_gap_is_unaccounted_for(real, pixel, view.side)
+  }
 }
