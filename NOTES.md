@@ -22,6 +22,6 @@
 - Your own gaps leak your own paint, and you aren't warned. Scores can be negative, and equal scores are a tie.
 - With no strokes left and nothing to pour, you pass automatically.
 - If you pass while the computer is ahead, it pours only what it's sure of, and otherwise passes to win. It's sure of a shape that would hold even if every pixel that might be a hidden gap of yours were one.
-- After a pour that it wasn't sure of, the computer says what chance it gave it.
+- After a pour that it wasn't sure of, the computer says what chance it gave it, which is at most 99%. For that it counts its own hidden gaps as ink, or the number would give them away.
 - The end of the input resigns, as `quit` does. Resigning loses whatever the score, and still shows the final picture.
 - Commands ignore case, and an empty line is `look`.

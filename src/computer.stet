@@ -1,25 +1,23 @@
 // The computer's turn: whether to pour, draw or pass.
 import random
+import ./canvas { Side }
 import ./game {
   Game, Move, View, differ_only_in_secrets, view_allows_for_the_truth, view_decides_legality,
 }
+import ./flood { flood }
 import ./grid { Pixel }
+import ./history { History }
 import ./sketch { best_sketch }
 import ./suspicion { Suspicion, is_sure, weak_spots }
 
 // How often it leaves its own solid shape for a turn, so that waiting doesn't always mean a gap.
 const slow_play_rate = 0.2
 
-// For a pour, `hold_chance` is how likely it thought the shape was to hold.
-pub data Decision { move: Move, hold_chance: F64? = none }
-
 data Bet { shape: List<Pixel>, spots: List<Pixel>, hold_chance: F64 }
 
 fn Bet.worth(self) -> F64 { F64(@shape.size) * (2.0 * @hold_chance - 1.0) }
 
-fn Bet.taken(self) -> Decision {
-  Decision { move: :pour(@shape[0]), hold_chance: @hold_chance }
-}
+fn Bet.taken(self) -> Move { :pour(@shape[0]) }
 
 // Returns the chance of holding above which a shape is worth pouring.
 fn needed_chance(view: View, bet: Bet, edit rng: random.Rng) -> F64 {
@@ -37,11 +35,11 @@ fn is_private(view: View, bet: Bet) -> Bool {
 }
 
 // Chooses a move for the side whose view this is.
-pub fn decide(view: View, edit rng: random.Rng) -> Decision {
-  claim if view.is_to_move() { view.allows(result.move) }
-  claim result.move is not :resign
+pub fn decide(view: View, edit rng: random.Rng) -> Move {
+  claim if view.is_to_move() { view.allows(result) }
+  claim result is not :resign
   claim if view.history.can_win_by_passing(view.side) {
-    result.move is :pass or (result.move is :pour(at) and view.cannot_leak(at))
+    result is :pass or (result is :pour(at) and view.cannot_leak(at))
   }
 
   suspicion = Suspicion(view, edit rng)
@@ -58,7 +56,7 @@ pub fn decide(view: View, edit rng: random.Rng) -> Decision {
   winner_by_pass = if view.history.ends_in_pass() { view.history.leader() } else { none }
   if winner_by_pass == view.side {
     // The samples can all miss an unlikely gap, so a chance of 1 isn't enough here.
-    sure = bets.first_where(bet => is_sure(view, bet.shape)) else return Decision { move: :pass }
+    sure = bets.first_where(bet => is_sure(view, bet.shape)) else return :pass
     return sure.taken()
   }
 
@@ -71,32 +69,43 @@ pub fn decide(view: View, edit rng: random.Rng) -> Decision {
     return bet.taken()
   }
 
-  if sketch is some(best) { return Decision { move: best.move } }
+  if sketch is some(best) { return best.move }
   if is_desperate
       and bets.max_by(bet => bet.hold_chance * F64(bet.shape.size)) is some(bet)
       and bet.hold_chance > 0.0 {
     return bet.taken()
   }
 
-  Decision { move: :pass }
+  :pass
 }
 
-// The same seed and the same view always give the same decision.
-pub fn take_turn(game: Game, seed: u64) -> Decision {
-  claim if game.is_turn_of(:computer) { game.allows(result.move) }
+// The same seed and the same view always give the same move.
+fn rng_for(history: History, seed: u64) -> random.Rng { random.stream(seed, history.turns.size) }
+
+pub fn take_turn(game: Game, seed: u64) -> Move {
+  claim if game.is_turn_of(:computer) { game.allows(result) }
   claim if game.history.can_win_by_passing(:computer) {
-    result.move is :pass or (result.move is :pour(at) and game.would_hold(at))
+    result is :pass or (result is :pour(at) and game.would_hold(at))
   }
 
-  var rng = random.stream(seed, game.history.turns.size)
-  decision = decide(game.view(:computer), edit rng)
-  proof view_decides_legality(game, decision.move)
+  var rng = rng_for(game.history, seed)
+  move = decide(game.view(:computer), edit rng)
+  proof view_decides_legality(game, move)
   proof view_allows_for_the_truth(game, :computer)
-  decision
+  move
 }
 
-// Moving, adding or removing the player's undiscovered gaps changes neither the computer's move nor
-// how it judged a pour.
+// Returns what it tells the player of the chance that a pour will hold, or none if it's sure to.
+// This leaves out its own hidden gaps, since the number would give them away.
+pub fn stated_chance(game: Game, at: Pixel, seed: u64) -> F64? {
+  view = game.shared_view(:computer)
+  shape = flood(view.canvas.blank_pixels(), at)
+  if is_sure(view, shape) { return none }
+  var rng = rng_for(view.history, seed)
+  Suspicion(view, edit rng).hold_chance(shape)
+}
+
+// Moving, adding or removing the player's undiscovered gaps never changes the computer's move.
 pub proof fn never_peeks(a: Game, b: Game, seed: u64) {
   require differ_only_in_secrets(a, b, :computer)
   claim if take_turn(a, seed) returns in_a and take_turn(b, seed) returns in_b {
@@ -104,4 +113,14 @@ pub proof fn never_peeks(a: Game, b: Game, seed: u64) {
   }
 
   game.views_keep_secrets(a, b, :computer)
+}
+
+// Nor does the chance that it states depend on either side's undiscovered gaps.
+pub proof fn states_no_secret(a: Game, b: Game, viewer: Side, at: Pixel, seed: u64) {
+  require differ_only_in_secrets(a, b, viewer)
+  claim if stated_chance(a, at, seed) returns in_a and stated_chance(b, at, seed) returns in_b {
+    identical(in_a, in_b)
+  }
+
+  game.views_keep_secrets(a, b, viewer)
 }

@@ -1,4 +1,4 @@
-import ./helpers { draw, game_after, pour }
+import ./helpers { draw, game_after, pixel, pour }
 import ./limits
 
 // Returns how many of 40 seeds make the computer pour at a1.
@@ -6,7 +6,7 @@ fn pour_count(moves: [Move]) -> Int {
   position = game_after(moves)
   var count = 0
   for seed in 0..40 {
-    if take_turn(position, u64(seed)).move == pour("a1") { count += 1 }
+    if take_turn(position, u64(seed)) == pour("a1") { count += 1 }
   }
 
   count
@@ -28,7 +28,7 @@ test "it usually takes its own solid shape, and never its own trap" {
 
 test "when it's ahead and the player passes, it takes the win" {
   ahead = game_after([draw("a5 e1"), pour("a1"), :pass])
-  expect take_turn(ahead, 1).move == :pass
+  expect take_turn(ahead, 1) == :pass
 }
 
 // The computer leads by a point, and the player has passed. Three strokes wall a1 in, so few
@@ -54,4 +54,17 @@ test "rather than lose by passing, it takes a long shot" {
   var moves: List<Move> = [draw("a5 e1"), draw("z2 y1"), pour("z1")]
   for row in 2..=limits.strokes_per_side { moves.append([draw("m{row} m{row}"), :pass]) }
   expect pour_count(moves) == 40
+}
+
+fn corner_doubt(moves: [Move]) -> F64? { stated_chance(game_after(moves), pixel("a1"), 1) }
+
+test "it states a chance only for a pour that might leak" {
+  expect corner_doubt([draw("a5 e1")]) is some(chance) and 0.37 < chance < 0.53
+  expect corner_doubt([:pass, draw("a5 e1"), :pass]) is none
+}
+
+test "the chance that it states doesn't give away its own gap behind the player's wall" {
+  solid = corner_doubt([:pass, draw("b3 c2"), draw("a3 c1")])
+  expect solid is not none
+  expect corner_doubt([:pass, draw("b3 c2", "c2"), draw("a3 c1")]) == solid
 }

@@ -176,6 +176,11 @@ pub fn Game.view(self, side: Side) -> View {
   View { side, canvas: @canvas.seen_by(side), history: @history }
 }
 
+// Returns a side's view without its own secrets, which leaves what both sides know.
+pub fn Game.shared_view(self, side: Side) -> View {
+  View { side, canvas: @canvas.seen_by(:player).seen_by(:computer), history: @history }
+}
+
 pub spec fn View.allows(self, move: Move) -> Bool { is_legal(@canvas, @history, move) }
 
 // It's this side's turn, in a game that has kept to the limit on gaps.
@@ -239,4 +244,5 @@ pub spec fn differ_only_in_secrets(a: Game, b: Game, viewer: Side) -> Bool {
 pub proof fn views_keep_secrets(a: Game, b: Game, viewer: Side) {
   require differ_only_in_secrets(a, b, viewer)
   claim identical(a.view(viewer), b.view(viewer))
+  claim every side: Side { identical(a.shared_view(side), b.shared_view(side)) }
 }

@@ -60,14 +60,13 @@ fn computer_turn(edit game: Game, seed: u64) {
   // It never throws away a game that it could have won by passing.
   claim if (old game).history.can_win_by_passing(:computer) { game.history.leader() == :computer }
 
-  decision = computer.take_turn(game, seed)
-  play_and_tell(edit game, decision.move) catch refusal {
+  move = computer.take_turn(game, seed)
+  doubt = if move is :pour(at) { computer.stated_chance(game, at, seed) } else { none }
+  play_and_tell(edit game, move) catch refusal {
     panic("the computer's move was refused: {refusal}")
   }
 
-  if decision.hold_chance is some(chance) and chance < 1.0 {
-    Console.print(report.confidence(chance))
-  }
+  if doubt is some(chance) { Console.print(report.confidence(chance)) }
 }
 
 fn main() -> u8 {

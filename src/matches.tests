@@ -37,7 +37,7 @@ fn played(seed: u64, player: fn(View, edit random.Rng) -> Move) -> Game {
   while not game.history.is_over() {
     _ = game.play(match game.history.next_side() {
       :player => player(game.view(:player), edit rng)
-      :computer => computer.take_turn(game, seed).move
+      :computer => computer.take_turn(game, seed)
     })
   }
 
@@ -60,7 +60,7 @@ test "against itself, there are fills, leaks and wins for both sides" {
   set_time_limit(120s)
   var winners = List<Side?>(), points = List<Int>()
   for seed in 0..12 {
-    history = played(u64(seed), (view, edit rng) => computer.decide(view, edit rng).move).history
+    history = played(u64(seed), (view, edit rng) => computer.decide(view, edit rng)).history
     winners.push(history.leader())
     points.append(history.turns.map(turn => turn.event.points()))
   }

@@ -57,7 +57,8 @@ pub fn narrate(turn: Turn, canvas: Canvas) -> Text {
 
 // Tells how the computer judged a risky pour, once it has been made.
 pub fn confidence(hold_chance: F64) -> Text {
-  "It gave that a {(100.0 * hold_chance).to_fixed(0)}% chance of holding."
+  percent = min(100.0 * hold_chance, 99.0)  // It wasn't sure, even if every sample held.
+  "It gave that a {percent.to_fixed(0)}% chance of holding."
 }
 
 // Shows the canvas, and what the player needs to choose a move.

@@ -41,3 +41,8 @@ test "the ending lists every pour and every gap" {
     "Final score: you 3, computer 0. You win!",
   ]
 }
+
+test confidence {
+  0.45 => "It gave that a 45% chance of holding."
+  1.0  => "It gave that a 99% chance of holding."
+}
