@@ -59,4 +59,4 @@ The final picture shows every fill and every gap, found or not. On a terminal it
 | grid, flood, stroke | Pixels, where paint goes, and straight lines |
 | canvas, history, game, limits, refusal | The rules, and each side's view |
 | suspicion, sketch, computer | The computer's guesses, its strokes and its turn |
-| command, picture, report, main | Reading and printing |
+| command, dialogue, picture, report, main | Reading and printing |

@@ -6,10 +6,8 @@ import io
 import random
 import terminal
 import ./canvas { Canvas }
-import ./command { Typo }
-import ./computer
-import ./game { Game, Move }
-import ./refusal { Refusal }
+import ./dialogue
+import ./game { Game }
 import ./report
 
 // An enclosure game in which any outline may hide a secret gap. Type help in the game for its
@@ -20,53 +18,16 @@ data Options {
 
 Options is cli.Cli { seed as "--seed N" }
 
-fn play_and_tell(edit game: Game, move: Move) {
-  turn = game.play(move)
-  Console.print(report.narrate(turn, game.view(:player).canvas))
-}
-
 // Asks until the player has made a move. The end of the input resigns.
 fn player_turn(edit game: Game, edit input: io.Reader, has_color: Bool) {
-  view = game.view(:player)
-  if view.history.strokes_left(:player) == 0 and view.canvas.shapes().is_empty() {
-    Console.print("You have no strokes left, and nothing to pour.")
-    return play_and_tell(edit game, :pass)
-  }
+  proved require game.is_turn_of(:player)
 
-  position = "\n{report.position(view, has_color)}"
-  Console.print(position)
-  loop {
+  Console.print(dialogue.open_player_turn(edit game, has_color))
+  while game.is_turn_of(:player) {
     Console.print("Your move:")
-    line = input.read_line() else return play_and_tell(edit game, :resign)
-    {
-      match command.parse(line.utf8_lossy()) {
-        :play(move) => return play_and_tell(edit game, move)
-        :look => Console.print(position)
-        :help => Console.print(report.help())
-      }
-    } catch mistake {
-      match mistake {
-        Typo(typo) => Console.print(typo.message())
-        Refusal(refusal) => Console.print(refusal.message())
-      }
-    }
+    line = input.read_line()?.utf8_lossy() else "quit"
+    Console.print(dialogue.answer(edit game, line, has_color))
   }
-}
-
-fn computer_turn(edit game: Game, seed: u64) {
-  proved require game.is_turn_of(:computer)
-  claim Game.play never failed
-
-  // It never throws away a game that it could have won by passing.
-  claim if (old game).history.can_win_by_passing(:computer) { game.history.leader() == :computer }
-
-  move = computer.take_turn(game, seed)
-  doubt = if move is :pour(at) { computer.stated_chance(game, at, seed) } else { none }
-  play_and_tell(edit game, move) catch refusal {
-    panic("the computer's move was refused: {refusal}")
-  }
-
-  if doubt is some(chance) { Console.print(report.confidence(chance)) }
 }
 
 fn main() -> u8 {
@@ -85,7 +46,7 @@ fn main() -> u8 {
 
     match game.history.next_side() {
       :player => player_turn(edit game, edit input, has_color)
-      :computer => computer_turn(edit game, seed)
+      :computer => Console.print(dialogue.computer_turn(edit game, seed))
     }
   }
 }

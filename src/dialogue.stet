@@ -1,0 +1,63 @@
+// Takes each turn of a game that's under way, and returns what to print. It does no printing
+// itself, so that two games can be compared.
+import ./command { Typo }
+import ./computer
+import ./game { Game, Move }
+import ./refusal { Refusal }
+import ./report
+
+fn play_and_tell(edit game: Game, move: Move) -> Text {
+  turn = game.play(move)
+  report.narrate(turn, game.view(:player).canvas)
+}
+
+fn position(game: Game, has_color: Bool) -> Text {
+  "\n{report.position(game.view(:player), has_color)}"
+}
+
+// Shows the position, or passes for a player who can neither draw nor pour.
+pub fn open_player_turn(edit game: Game, has_color: Bool) -> Text {
+  proved require game.is_turn_of(:player)
+  claim succeeds
+
+  view = game.view(:player)
+  if view.history.strokes_left(:player) == 0 and view.canvas.shapes().is_empty() {
+    return "You have no strokes left, and nothing to pour.\n{play_and_tell(edit game, :pass)}"
+  }
+
+  position(game, has_color)
+}
+
+// Carries out a line that the player typed. It's still their turn unless that was a legal move.
+pub fn answer(edit game: Game, line: Str, has_color: Bool) -> Text {
+  proved require game.is_turn_of(:player)
+
+  {
+    match command.parse(line) {
+      :play(move) => play_and_tell(edit game, move)
+      :look => position(game, has_color)
+      :help => report.help()
+    }
+  } catch mistake {
+    match mistake {
+      Typo(typo) => typo.message()
+      Refusal(refusal) => refusal.message()
+    }
+  }
+}
+
+pub fn computer_turn(edit game: Game, seed: u64) -> Text {
+  proved require game.is_turn_of(:computer)
+  claim Game.play never failed
+
+  // It never throws away a game that it could have won by passing.
+  claim if (old game).history.can_win_by_passing(:computer) { game.history.leader() == :computer }
+
+  move = computer.take_turn(game, seed)
+  doubt = if move is :pour(at) { computer.stated_chance(game, at, seed) } else { none }
+  told = play_and_tell(edit game, move) catch refusal {
+    panic("the computer's move was refused: {refusal}")
+  }
+
+  if doubt is some(chance) { "{told}\n{report.confidence(chance)}" } else { told }
+}

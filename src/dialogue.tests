@@ -1,0 +1,95 @@
+import random
+import ./canvas { Canvas }
+import ./grid { name_of }
+import ./helpers { draw, game_after, pour }
+import ./stroke { Stroke }
+
+test "a pour that the computer wasn't sure of is told with its chance" {
+  told = List.filled_by(20, seed => {
+    var game = game_after([draw("a5 e1")])
+    computer_turn(edit game, u64(seed))
+  })
+
+  pours = told.filter(text => text.starts_with("The computer pours"))
+  expect not pours.is_empty()
+  for text in pours {
+    expect text.starts_with("The computer pours at a1. It holds: +10.\nIt gave that a ")
+  }
+}
+
+test "a pour that it was sure of is told with no chance" {
+  var game = game_after([draw("z2 y1"), pour("z1"), draw("m5 m6"), draw("a5 e1"), :pass])
+  expect computer_turn(edit game, 1) == "The computer pours at a1. It holds: +10."
+}
+
+// Moves stay in one corner, so that they often meet.
+fn corner_pixel(edit rng: random.Rng) -> Int { rng.below(7) * grid.width + rng.below(9) }
+
+fn corner_stroke(edit rng: random.Rng) -> Stroke {
+  loop {
+    return Stroke(corner_pixel(edit rng), corner_pixel(edit rng)) catch _ { continue }
+  }
+}
+
+// Returns a line for the player to type, which is often a mistake.
+fn any_line(edit rng: random.Rng) -> Text {
+  first = name_of(corner_pixel(edit rng))
+  second = name_of(corner_pixel(edit rng))
+  match rng.below(12) {
+    0..=3 => "draw {first} {second}"
+    4..=6 => "draw {first} {second} gap {first}"
+    7 => "draw {first} {second} gap {name_of(corner_pixel(edit rng))}"
+    8..=10 => "pour {first}"
+    else => rng.choice(["look", "help", "pour", "paint {first}"]) else panic("there are choices")
+  }
+}
+
+// Draws the same stroke in both games, with gaps that are chosen apart. Returns what's told of it,
+// or nothing if there was no room.
+fn draw_in_both(edit games: [Game; 2], edit rng: random.Rng) -> List<Text> {
+  seen = games[0].view(:computer)
+  drawn = corner_stroke(edit rng)
+  if not drawn.pixels.all(pixel => seen.canvas.is_free(pixel)) { return [] }
+  var told = List<Text>()
+  for edit game in games {
+    gap_count = min(rng.below(3), game.view(:computer).canvas.gaps_left(:computer))
+    move: Move = :draw(drawn, rng.sample(drawn.pixels, gap_count))
+    told.push(play_and_tell(edit game, move))
+  }
+
+  told
+}
+
+test "two games read the same wherever the computer's gaps are, until paint finds one" (
+  seed: u32,
+  has_color: Bool,
+) {
+  var rng = random.new(seed)
+  start = Game(Canvas.with_panels(edit rng))
+  var games = [start, start]
+  for _ in 0..150 {
+    if games[0].is_turn_of(:computer) {
+      if games[0].history.strokes_left(:computer) == 0 { return }
+      [in_first, in_second] = draw_in_both(edit games, edit rng) else continue
+      expect in_first == in_second
+      for shape in games[0].view(:computer).canvas.shapes() {
+        expect computer.stated_chance(games[0], shape[0], seed)
+          == computer.stated_chance(games[1], shape[0], seed)
+      }
+
+      continue
+    }
+
+    line = any_line(edit rng)
+    var screens = List<Text>(), wet = List<List<Bool>>()
+    for edit game in games {
+      var screen = open_player_turn(edit game, has_color)
+      if game.is_turn_of(:player) { screen.add(answer(edit game, line, has_color)) }
+      screens.push(screen)
+      wet.push(game.view(:player).canvas.paint.map(paint => paint is not none))
+    }
+
+    if wet[0] != wet[1] { return }
+    expect screens[0] == screens[1]
+  }
+}
