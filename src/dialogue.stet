@@ -2,7 +2,9 @@
 // itself, so that two games can be compared.
 import ./command { Typo }
 import ./computer
-import ./game { Game, Move }
+import ./game { Game, Move, view_decides_legality }
+import ./grid { Pixel }
+import ./history { Turn }
 import ./refusal { Refusal }
 import ./report
 
@@ -20,8 +22,23 @@ pub fn open_player_turn(edit game: Game, has_color: Bool) -> Text {
   proved require game.is_turn_of(:player)
   claim succeeds
 
+  // It passes for the player exactly when the rules leave them no stroke and no pour.
+  spec is_stuck = (old game).history.strokes_left(:player) == 0
+    and every at: Pixel { not (old game).allows(:pour(at)) }
+  claim if is_stuck {
+    game.history.turns == (old game).history.turns + [Turn { side: :player, event: :passed }]
+  } else {
+    game == old game
+  }
+
   view = game.view(:player)
-  if view.history.strokes_left(:player) == 0 and view.canvas.shapes().is_empty() {
+  shapes = view.canvas.shapes()
+  prove every at: Pixel { view.canvas.can_pour(at) == game.allows(:pour(at)) } by {
+    view_decides_legality(game, :pour(at))
+  }
+
+  prove if shapes.first() is some(shape) { game.allows(:pour(shape[0])) }
+  if view.history.strokes_left(:player) == 0 and shapes.is_empty() {
     return "You have no strokes left, and nothing to pour.\n{play_and_tell(edit game, :pass)}"
   }
 
@@ -31,6 +48,8 @@ pub fn open_player_turn(edit game: Game, has_color: Bool) -> Text {
 // Carries out a line that the player typed. It's still their turn unless that was a legal move.
 pub fn answer(edit game: Game, line: Str, has_color: Bool) -> Text {
   proved require game.is_turn_of(:player)
+  spec is_legal_move = command.parse(line) returns :play(move) and (old game).allows(move)
+  claim if is_legal_move { not game.is_turn_of(:player) } else { game == old game }
 
   {
     match command.parse(line) {
