@@ -170,9 +170,15 @@ pub spec fn Canvas.can_draw(self, drawn: Stroke, gaps: [Pixel]) -> Bool {
   (every pixel in drawn.pixels { @is_free(pixel) }) and every gap in gaps { drawn.pixels.has(gap) }
 }
 
+pub fn Canvas.refusal_to_draw(self, drawn: Stroke, gaps: [Pixel]) -> Refusal? {
+  if drawn.pixels.first_where(pixel => not @is_free(pixel)) is some(pixel) { return :taken(pixel) }
+  :gap_off_stroke(try gaps.first_where(gap => not drawn.pixels.has(gap)))
+}
+
 // Inks the stroke's pixels, apart from `gaps`.
 pub fn Canvas.draw(edit self, side: Side, drawn: Stroke, gaps: [Pixel]) {
   claim succeeds == (old self).can_draw(drawn, gaps)
+  claim if fails refusal { refusal == (old self).refusal_to_draw(drawn, gaps) }
   claim if fails { self == old self }
   claim @paint == old @paint
   claim if succeeds {
@@ -193,14 +199,7 @@ pub fn Canvas.draw(edit self, side: Side, drawn: Stroke, gaps: [Pixel]) {
       and @gaps_left(side.other()) == (old self).gaps_left(side.other())
   }
 
-  if drawn.pixels.first_where(pixel => not @is_free(pixel)) is some(pixel) {
-    fail Refusal.taken(pixel)
-  }
-
-  if gaps.first_where(gap => not drawn.pixels.has(gap)) is some(gap) {
-    fail Refusal.gap_off_stroke(gap)
-  }
-
+  if @refusal_to_draw(drawn, gaps) is some(refusal) { fail refusal }
   for at, pixel in drawn.pixels {
     invariant every other: Pixel {
       @ground[other]
@@ -224,6 +223,7 @@ pub fn Canvas.draw(edit self, side: Side, drawn: Stroke, gaps: [Pixel]) {
 // The size of the shape that paint was poured into.
 pub type Stake = Int where 0 <= it <= limits.max_shape_size
 
+// `reached` is in reading order.
 pub data Pour { at: Pixel, stake: Stake, held: Bool, reached: List<Pixel> }
 
 // A pour holds if it reaches no blank pixel outside its shape. It may still fill a gap that leads
@@ -251,6 +251,14 @@ pub spec fn Canvas.would_hold(self, at: Pixel) -> Bool {
 pub fn Canvas.pour(edit self, side: Side, at: Pixel) -> Pour {
   spec open = (old @open_pixels())
   claim succeeds == (old self).can_pour(at)
+  claim if fails refusal {
+    if (old self).is_free(at) {
+      refusal is :too_large(named, size) and named == at and size == (old self).size_at(at)
+    } else {
+      refusal == :taken(at)
+    }
+  }
+
   claim if fails { self == old self }
   claim @ground == old @ground
   claim if succeeds {
@@ -267,6 +275,7 @@ pub fn Canvas.pour(edit self, side: Side, at: Pixel) -> Pour {
 
   claim if succeeds { result.at == at and result.stake == (old self).size_at(at) }
   claim if succeeds { result.held == (old self).would_hold(at) }
+  claim if succeeds { result.reached.strictly_sorted((a, b) => a < b) }
 
   if not @is_free(at) { fail Refusal.taken(at) }
   shape = flood(@blank_pixels(), at)
@@ -285,7 +294,7 @@ pub fn Canvas.pour(edit self, side: Side, at: Pixel) -> Pour {
     @paint[pixel] = Paint { side, held }
   }
 
-  Pour { at, stake: shape.size, held, reached }
+  Pour { at, stake: shape.size, held, reached: reached.sorted() }
 }
 
 proof fn only_reaches_dry_pixels(canvas: Canvas, at: Pixel) {

@@ -2,11 +2,13 @@
 // itself, so that two games can be compared.
 import ./command { Typo }
 import ./computer
-import ./game { Game, Move, view_decides_legality }
+import ./game { Game, Move, differ_only_in_secrets, views_keep_secrets, view_decides_legality }
 import ./grid { Pixel }
 import ./history { Turn }
 import ./refusal { Refusal }
 import ./report
+
+part proofs/dialogue
 
 fn play_and_tell(edit game: Game, move: Move) -> Text {
   turn = game.play(move)

@@ -7,6 +7,8 @@ import ./limits
 import ./refusal { Refusal }
 import ./stroke { Stroke }
 
+part proofs/game
+
 pub type Move = draw(Stroke, gaps: List<Pixel>) | pour(Pixel) | pass | resign
 
 pub type Game { canvas: Canvas, pub readonly history: History = History {} }
@@ -69,6 +71,7 @@ pub fn Game.play(edit self, move: Move) -> Turn {
         and pour.at == at
         and pour.stake == before.size_at(at)
         and pour.held == before.would_hold(at)
+        and pour.reached.strictly_sorted((a, b) => a < b)
         and every pixel: Pixel {
           pour.reached.has(pixel) == connected(before.open_pixels(), at, pixel)
         }
@@ -238,6 +241,18 @@ pub spec fn differ_only_in_secrets(a: Game, b: Game, viewer: Side) -> Bool {
         and b.canvas.ground[pixel] == :ink(viewer.other()))
       or (is_hidden_from(b.canvas, pixel, viewer)
         and a.canvas.ground[pixel] == :ink(viewer.other()))
+  }
+}
+
+// In one of the two games, paint has reached a gap that the other doesn't have.
+pub spec fn paint_tells_apart(a: Game, b: Game) -> Bool {
+  any pixel: Pixel {
+    (a.canvas.ground[pixel] is :gap(_)
+        and a.canvas.paint[pixel] is not none
+        and b.canvas.ground[pixel] is :ink(_))
+      or (b.canvas.ground[pixel] is :gap(_)
+        and b.canvas.paint[pixel] is not none
+        and a.canvas.ground[pixel] is :ink(_))
   }
 }
 

@@ -1,0 +1,83 @@
+// Shows that no move gives away a gap that paint hasn't found.
+part of game
+
+// `play`, in a form that claims can call.
+pub fn Game.after(self, move: Move) -> Game {
+  var next = self
+  _ = next.play(move)
+  next
+}
+
+// The other side's undiscovered gaps decide neither whether a move is refused, nor why.
+pub proof fn refusals_keep_secrets(a: Game, b: Game, move: Move) {
+  require differ_only_in_secrets(a, b, a.history.next_side())
+  claim a.allows(move) == b.allows(move)
+  claim if a.after(move) fails in_a and b.after(move) fails in_b { in_a == in_b }
+
+  side = a.history.next_side()
+  views_keep_secrets(a, b, side)
+  canvas.looks_alike(a.canvas, side)
+  canvas.looks_alike(b.canvas, side)
+  prove identical(a.canvas.blank_pixels(), b.canvas.blank_pixels())
+  prove every pixel: Pixel { a.canvas.is_free(pixel) == b.canvas.is_free(pixel) }
+  prove a.canvas.gaps_left(side) == b.canvas.gaps_left(side)
+  if move is :draw(drawn, gaps) {
+    prove a.canvas.refusal_to_draw(drawn, gaps) == b.canvas.refusal_to_draw(drawn, gaps)
+  }
+}
+
+// Two games go on looking the same after the same move, until paint finds where they differ.
+pub proof fn moves_keep_secrets(a: Game, b: Game, move: Move, next_a: Game, next_b: Game) {
+  require differ_only_in_secrets(a, b, a.history.next_side())
+  require a.after(move) returns in_a and in_a == next_a
+  require b.after(move) returns in_b and in_b == next_b
+  require not paint_tells_apart(next_a, next_b)
+  claim differ_only_in_secrets(next_a, next_b, a.history.next_side())
+
+  if move is :pour(at) {
+    open_a = a.canvas.open_pixels()
+    open_b = b.canvas.open_pixels()
+    flood.spreads(open_a, at)
+    flood.spreads(open_b, at)
+    flood.stays_within(
+      open_a,
+      at,
+      pixel => connected(open_a, at, pixel) and connected(open_b, at, pixel),
+    )
+    flood.stays_within(
+      open_b,
+      at,
+      pixel => connected(open_a, at, pixel) and connected(open_b, at, pixel),
+    )
+    prove identical(a.canvas.blank_pixels(), b.canvas.blank_pixels())
+    prove a.canvas.would_hold(at) == b.canvas.would_hold(at)
+    if next_a.history.turns.last()?.event is some(:poured(in_a))
+        and next_b.history.turns.last()?.event is some(:poured(in_b)) {
+      same_members_sorted(in_a.reached, in_b.reached, (x, y) => x < y)
+      prove in_a == in_b
+    }
+  }
+
+  prove next_a.history == next_b.history
+  prove next_a.canvas.paint == next_b.canvas.paint
+}
+
+// The same goes for two moves of the other side's that leave the same record.
+pub proof fn records_keep_secrets(
+  a: Game,
+  b: Game,
+  move_a: Move,
+  move_b: Move,
+  next_a: Game,
+  next_b: Game,
+) {
+  require differ_only_in_secrets(a, b, a.history.next_side().other())
+  require a.after(move_a) returns in_a and in_a == next_a
+  require b.after(move_b) returns in_b and in_b == next_b
+  require next_a.history == next_b.history
+  claim differ_only_in_secrets(next_a, next_b, a.history.next_side().other())
+  claim every at: Pixel { (move_a == :pour(at)) == (move_b == :pour(at)) }
+
+  prove next_a.history.turns.last() == next_b.history.turns.last()
+  prove next_a.canvas.paint == next_b.canvas.paint
+}
