@@ -1,4 +1,4 @@
-// Takes each turn of a game that's under way, and returns what to print. It does no printing
+// Takes each turn of a game, and returns what to print. It does no printing
 // itself, so that two games can be compared.
 import ./command { Typo }
 import ./computer
@@ -81,4 +81,16 @@ pub fn computer_turn(edit game: Game, seed: u64) -> Text {
   }
 
   if doubt is some(chance) { "{told}\n{report.confidence(chance)}" } else { told }
+}
+
+// Returns the final picture and the lists that go with it, once the game is over.
+pub fn ending(game: Game, has_color: Bool) -> Text? {
+  claim (result is not none) == game.history.is_over()
+  claim if result is some(text) {
+    game.final_canvas() is some(canvas)
+      and text == "\n" + report.ending(canvas, game.history, has_color).join("\n")
+  }
+
+  lines = report.ending(try game.final_canvas(), game.history, has_color)
+  "\n{lines.join("\n")}"
 }

@@ -38,8 +38,8 @@ fn main() -> u8 {
   var game = Game(Canvas.with_panels(edit rng))
   Console.print(report.help())
   loop {
-    if game.final_canvas() is some(canvas) {
-      Console.print("\n{report.ending(canvas, game.history, has_color)}")
+    if dialogue.ending(game, has_color) is some(ending) {
+      Console.print(ending)
       Console.print("To play this canvas again, use --seed {seed}.")
       return 0
     }

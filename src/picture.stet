@@ -48,25 +48,78 @@ const key: List<(Look, Text)> = [
   (:shape, "a shape to pour"),
 ]
 
+// What a pixel has to look like, in the key's own terms.
+pub spec fn glyph_for(ground: Ground, paint: Paint?) -> [u8] {
+  match ground {
+    :gap(side) => if side is :player { "><" } else { "()" }
+    :ink(side) => if side is :player { "XX" } else { "OO" }
+    :frame => "##"
+    :blank => match paint {
+      none => " ."
+      some(coat) => if not coat.held { " ~" } else if coat.side is :player { "//" } else { "==" }
+    }
+  }
+}
+
+// Each pixel is in its place, below the line of letters and after its row's number.
+pub spec fn shows(lines: [Text], canvas: Canvas) -> Bool {
+  lines.size == height + 2 and every pixel: Pixel {
+    appears_at(
+      lines[1 + pixel / width],
+      glyph_for(canvas.ground[pixel], canvas.paint[pixel]),
+      3 + 2 * (pixel % width),
+    )
+  }
+}
+
+// Returns a row's pixels between its numbers, and then its line of the key.
+fn row_line(row: Int, looks: [Look], has_shapes: Bool, has_color: Bool) -> Text {
+  require 0 <= row < height
+  claim if not has_color {
+    every column, look in looks { appears_at(result, look.glyph, 3 + 2 * column) }
+  }
+
+  number = "{row + 1}".pad_start(2)
+  prove number.size == 2 by { cases row }
+  var line = "{number} "
+  for done, look in looks {
+    invariant if not has_color {
+      line.size == 3 + 2 * done
+        and every column in 0..done { appears_at(line, looks[column].glyph, 3 + 2 * column) }
+    }
+
+    line.add(look.text(has_color))
+  }
+
+  line.add(" {number}")
+  if key.get(row) is some((look, meaning)) and (look is not :shape or has_shapes) {
+    line.add("   {look.text(has_color)} {meaning}")
+  }
+
+  line
+}
+
 // Marks the pixels of `shapes`, which are those on offer.
 pub fn render(canvas: Canvas, shapes: [List<Pixel>], has_color: Bool) -> List<Text> {
+  claim result.size == height + 2
+  claim if shapes.is_empty() and not has_color { shows(result, canvas) }
+
   var looks = List.filled_by(grid.pixel_count, at => look_of(canvas.ground[at], canvas.paint[at]))
   for shape in shapes {
+    invariant looks.size == grid.pixel_count
+    invariant if shapes.is_empty() {
+      every pixel: Pixel {
+        looks[pixel].glyph == glyph_for(canvas.ground[pixel], canvas.paint[pixel])
+      }
+    }
+
     for pixel in shape { looks[pixel] = :shape }
   }
 
   letters = "   " + List.filled_by(width, column => " {grid.column_letter(column)}").join("")
-  var lines: List<Text> = [letters]
-  for row in 0..height {
-    number = "{row + 1}".pad_start(2)
-    pixels = looks[row * width..(row + 1) * width].map(look => look.text(has_color)).join("")
-    var line = "{number} {pixels} {number}"
-    if key.get(row) is some((look, meaning)) and (look is not :shape or not shapes.is_empty()) {
-      line.add("   {look.text(has_color)} {meaning}")
-    }
-
-    lines.push(line)
-  }
-
-  lines + [letters]
+  rows = List.filled_by(
+    height,
+    row => row_line(row, looks[row * width..(row + 1) * width], not shapes.is_empty(), has_color),
+  )
+  [letters] + rows + [letters]
 }

@@ -75,26 +75,53 @@ pub fn position(view: View, has_color: Bool) -> Text {
   lines.join("\n")
 }
 
+fn hole_name(canvas: Canvas, pixel: Pixel) -> Text {
+  claim result
+    == name_of(pixel) + if canvas.paint[pixel] is none { " (hidden)" } else { " (found)" }
+
+  "{name_of(pixel)} ({if canvas.paint[pixel] is none { "hidden" } else { "found" }})"
+}
+
 fn holes(canvas: Canvas, side: Side) -> Text {
-  var names = List<Text>()
-  for pixel, ground in canvas.ground {
-    if ground != :gap(side) { continue }
-    names.push("{name_of(pixel)} ({if canvas.paint[pixel] is none { "hidden" } else { "found" }})")
+  claim every pixel: Pixel {
+    if canvas.ground[pixel] == :gap(side) { result.contains(hole_name(canvas, pixel)) }
   }
 
-  if names.is_empty() { "none" } else { names.join(", ") }
+  var names = List<Text>()
+  for pixel, ground in canvas.ground {
+    invariant every done in 0..pixel {
+      if canvas.ground[done] == :gap(side) { names.has(hole_name(canvas, done)) }
+    }
+
+    if ground == :gap(side) { names.push(hole_name(canvas, pixel)) }
+  }
+
+  opening = if side is :player { "Your gaps: " } else { "Its gaps: " }
+  if names.is_empty() { return "{opening}none." }
+  proof lists_each(opening, names, ", ", ".")
+  "{opening}{names.join(", ")}."
 }
 
 // Shows the real canvas, with every pour and every gap.
-pub fn ending(canvas: Canvas, history: History, has_color: Bool) -> Text {
-  var lines: List<Text> = ["THE FINAL PICTURE"]
-  lines.append(picture.render(canvas, [], has_color))
-  for turn in history.turns {
-    if turn.event is :poured(_) { lines.push(narrate(turn, canvas)) }
+pub fn ending(canvas: Canvas, history: History, has_color: Bool) -> List<Text> {
+  spec pours = history.turns.filter(turn => turn.event is :poured(_))
+  spec after_picture = 1 + grid.height + 2
+  claim result.size == after_picture + pours.size + 3
+  claim if not has_color { picture.shows(result[1..after_picture], canvas) }
+  claim every at, turn in pours { result[after_picture + at] == narrate(turn, canvas) }
+  claim every pixel: Pixel {
+    if canvas.ground[pixel] is :gap(side) {
+      result[result.size - if side is :player { 3 } else { 2 }].contains(hole_name(canvas, pixel))
+    }
   }
 
-  lines.push("Your gaps: {holes(canvas, :player)}.")
-  lines.push("Its gaps: {holes(canvas, :computer)}.")
+  var lines: List<Text> = ["THE FINAL PICTURE"]
+  lines.append(picture.render(canvas, [], has_color))
+  lines.append(
+    history.turns.filter(turn => turn.event is :poured(_)).map(turn => narrate(turn, canvas))
+  )
+  lines.push(holes(canvas, :player))
+  lines.push(holes(canvas, :computer))
   verdict = match history.leader() {
     some(:player) => "You win!"
     some(:computer) => "The computer wins."
@@ -102,5 +129,19 @@ pub fn ending(canvas: Canvas, history: History, has_color: Bool) -> Text {
   }
 
   lines.push("Final score: {scores(history)}. {verdict}")
-  lines.join("\n")
+  lines
+}
+
+proof fn lists_each(opening: [u8], parts: [[u8]], separator: [u8], closing: [u8]) {
+  claim every part in parts { (opening + parts.join(separator) + closing).contains(part) }
+  decreases parts.size
+
+  last = parts.last() else return
+  rest = parts[..parts.size - 1]
+  whole = opening + parts.join(separator) + closing
+  prove appears_at(whole, last, whole.size - closing.size - last.size)
+  if rest.size > 0 {
+    lists_each(opening, rest, separator, separator + last + closing)
+    prove whole == opening + rest.join(separator) + (separator + last + closing)
+  }
 }

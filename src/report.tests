@@ -34,7 +34,7 @@ test "the ending lists every pour and every gap" {
   game =
     game_after([draw("a3 c1", "b2"), draw("b3 c2"), pour("a1"), draw("z3 x1", "y2"), :pass, :pass])
   canvas = game.final_canvas() else panic("the game is over")
-  expect ending(canvas, game.history, has_color: false).lines()[16..] == [
+  expect ending(canvas, game.history, has_color: false)[16..] == [
     "You pour at a1. It seeps into b2, but holds: +3.",
     "Your gaps: b2 (found).",
     "Its gaps: y2 (hidden).",
