@@ -1,8 +1,8 @@
-// Compares the referee and the picture with a plain model of the rules, over random games.
+// Compares the referee and the ending with a plain model of the rules, over random games.
 import random
 import ./canvas { Canvas }
+import ./dialogue
 import ./game { Game, Move }
-import ./picture
 import ./stroke { Stroke }
 
 // Each cell is a pixel's two characters in the final picture. A side is 0 or 1.
@@ -11,6 +11,17 @@ type Model {
   scores: [Int; 2] = [0, 0],
   strokes: [Int; 2] = [9, 9],
   gaps: [Int; 2] = [5, 5],
+  found_gaps: List<(Int, Int)> = [],
+  told_pours: List<Text> = [],
+}
+
+fn name(place: (Int, Int)) -> Text {
+  (x, y) = place
+  "{"abcdefghijklmnopqrstuvwxyz"[x..x + 1]}{y + 1}"
+}
+
+fn in_reading_order(places: [(Int, Int)]) -> List<(Int, Int)> {
+  places.sorted_by(((x, y)) => (y, x))
 }
 
 fn Model.spread(self, start: (Int, Int), through: [Str]) -> List<(Int, Int)> {
@@ -40,14 +51,58 @@ fn Model.draw(edit self, side: Int, line: [(Int, Int)], gaps: [(Int, Int)]) -> B
 fn Model.pour(edit self, side: Int, start: (Int, Int)) -> Bool {
   size = @spread(start, [" ."]).size
   if @cells.get(start) != " ." or size > 20 { return false }
-  reached = @spread(start, [" .", "><", "()"]).filter(place => @cells.get(place) == " .")
+  wet = @spread(start, [" .", "><", "()"])
+  reached = wet.filter(place => @cells.get(place) == " .")
+  gaps = in_reading_order(wet.filter(place => @cells.get(place) != " ."))
   has_held = reached.size == size
   @scores[side] += if has_held { size } else { -size }
   for place in reached {
     @cells[place] = if has_held { ["//", "=="][side] } else { " ~" }
   }
 
+  through = gaps.map(name).join(", ")
+  outcome = if not has_held {
+    "It LEAKS through {through}, over {(reached.size - size).with_noun("more pixel", "more pixels")}: -{size}."
+  } else if gaps.is_empty() {
+    "It holds: +{size}."
+  } else {
+    "It seeps into {through}, but holds: +{size}."
+  }
+
+  @told_pours.push("{["You pour", "The computer pours"][side]} at {name(start)}. {outcome}")
+  @found_gaps.extend(gaps)
   true
+}
+
+fn Model.gap_list(self, cell: Str) -> Text {
+  gaps = in_reading_order(@cells.keys().filter(place => @cells.get(place) == cell))
+  if gaps.is_empty() { return "none" }
+  gaps
+    .map(gap => "{name(gap)} ({if @found_gaps.has(gap) { "found" } else { "hidden" }})")
+    .join(", ")
+}
+
+// Returns what follows the final picture.
+fn Model.summary(self) -> List<Text> {
+  [yours, its] = @scores
+  verdict = if yours > its {
+    "You win!"
+  } else if yours < its {
+    "The computer wins."
+  } else {
+    "It's a tie."
+  }
+
+  @told_pours + [
+    "Your gaps: {@gap_list("><")}.",
+    "Its gaps: {@gap_list("()")}.",
+    "Final score: you {yours}, computer {its}. {verdict}",
+  ]
+}
+
+fn without_color(text: Str) -> Text {
+  pieces = text.split('\u{1b}').list()
+  pieces[0] + pieces[1..].map(piece => piece.cut('m').1 else panic("a code ends in m")).join("")
 }
 
 fn place_of(pixel: Int) -> (Int, Int) { (pixel % 26, pixel / 26) }
@@ -92,7 +147,11 @@ test "random games match the model" (seed: u32) {
     expect on_offer.has(place) == (cell == " ." and model.spread(place, [" ."]).size <= 20)
   }
 
-  _ = game.play(:resign)
-  lines = picture.render(game.final_canvas() else panic("it's over"), [], has_color: false)
-  for (x, y), cell in model.cells { expect lines[y + 1][3 + 2 * x..5 + 2 * x] == cell }
+  for _ in 0..2 { _ = game.play(:pass) }
+  ending = dialogue.ending(game, has_color: false) else panic("it's over")
+  lines = ending.lines()
+  expect lines[..2] == ["", "THE FINAL PICTURE"]
+  for (x, y), cell in model.cells { expect lines[y + 3][3 + 2 * x..5 + 2 * x] == cell }
+  expect lines[17..].join("\n") == model.summary().join("\n")
+  expect dialogue.ending(game, has_color: true).map(without_color) == ending
 }
