@@ -30,10 +30,27 @@ fn player_turn(edit game: Game, edit input: io.Reader, has_color: Bool) {
   }
 }
 
-fn main() -> u8 {
-  options = cli.read<Options>("one-missing-pixel") catch e { return cli.report(e) }
-  seed = options.seed else u64(Random.below(1_000_000))
-  has_color = terminal.palette(:output) is :ansi16 | :ansi256 | :true_color
+fn play(seed: u64, has_color: Bool) {
+  // While a game is under way, nothing is printed but fixed words and the text of its turns.
+  claim before Console.print(text) {
+    text == "Your move:"
+      or last report.help() returned text
+      or last dialogue.open_player_turn(_, _) returned text
+      or last dialogue.answer(_, _, _) returned text
+      or last dialogue.computer_turn(_, _) returned text
+      or last dialogue.ending(_, _) returned some(_)
+  }
+
+  claim never uses Stdout except [Console.print]
+  claim never uses Log
+
+  // Unless the input breaks, it ends by printing the final picture.
+  claim if succeeds {
+    any dialogue.ending(_, _) returned ending {
+      ending is some(text) and Console.print(text) called
+    }
+  }
+
   var rng = random.new(seed), input = io.stdin()
   var game = Game(Canvas.with_panels(edit rng))
   Console.print(report.help())
@@ -41,7 +58,7 @@ fn main() -> u8 {
     if dialogue.ending(game, has_color) is some(ending) {
       Console.print(ending)
       Console.print("To play this canvas again, use --seed {seed}.")
-      return 0
+      return
     }
 
     match game.history.next_side() {
@@ -49,4 +66,11 @@ fn main() -> u8 {
       :computer => Console.print(dialogue.computer_turn(edit game, seed))
     }
   }
+}
+
+fn main() -> u8 {
+  options = cli.read<Options>("one-missing-pixel") catch e { return cli.report(e) }
+  seed = options.seed else u64(Random.below(1_000_000))
+  play(seed, has_color: terminal.palette(:output) is :ansi16 | :ansi256 | :true_color)
+  0
 }
