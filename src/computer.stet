@@ -91,6 +91,8 @@ pub fn take_turn(game: Game, seed: u64) -> Move {
   var rng = rng_for(game.history, seed)
   move = decide(game.view(:computer), edit rng)
   proof view_decides_legality(game, move)
+
+  // The real canvas is one of those that look like its view.
   proof view_allows_for_the_truth(game, :computer)
   move
 }

@@ -50,11 +50,7 @@ pub fn flood(open: Mask, start: Pixel) -> List<Pixel> {
     here = reached[done]
     around = grid.neighbors(here)
     for at, neighbor in around {
-      invariant every pixel in reached { connected(open, start, pixel) }
       invariant every i in 0..reached.size, j in 0..i { reached[i] != reached[j] }
-      invariant every i in 0..done, b: Pixel {
-        if share_edge(reached[i], b) and open[b] { is_reached[b] }
-      }
 
       invariant every i in 0..at {
         if around[i] is some(b) and open[b] { is_reached[b] }
@@ -93,7 +89,6 @@ pub fn regions(open: Mask) -> List<List<Pixel>> {
 
   var found = List<List<Pixel>>(), is_found: Mask = [false; pixel_count]
   for start in 0..pixel_count {
-    invariant every region in found { is_region(open, region) }
     invariant every pixel: Pixel {
       found.count(region => region.has(pixel)) == if is_found[pixel] { 1 } else { 0 }
     }
@@ -102,6 +97,7 @@ pub fn regions(open: Mask) -> List<List<Pixel>> {
       if is_found[pixel] { open[pixel] } else { pixel >= start or not open[pixel] }
     }
 
+    // No open edge leaves the regions found so far, so a new one can't overlap them.
     invariant is_sealed(open, is_found)
 
     if is_found[start] or not open[start] { continue }
@@ -171,13 +167,13 @@ pub proof fn same_from_anywhere(open: Mask, a: Pixel, b: Pixel) {
   claim every pixel: Pixel { connected(open, a, pixel) == connected(open, b, pixel) }
   claim region_size(open, a) == region_size(open, b)
 
-  spreads(open, a)
   spreads(open, b)
   stays_within(open, b, pixel => connected(open, a, pixel))
-  stays_within(open, a, pixel => open[pixel])
 
   // An edge between two open pixels can be crossed either way, so `b` reaches `a` too.
   stays_within(open, a, pixel => open[pixel] and connected(open, b, pixel) == connected(open, b, a))
+
+  // Then each of them reaches all that the other does.
   stays_within(open, a, pixel => connected(open, b, pixel))
 }
 
@@ -194,7 +190,6 @@ pub proof fn same_reach(open: Mask, other: Mask, start: Pixel) {
   claim region_size(open, start) == region_size(other, start)
 
   spreads(open, start)
-  spreads(other, start)
   stays_within(other, start, pixel => connected(open, start, pixel))
   stays_within(
     open,

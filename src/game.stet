@@ -222,8 +222,6 @@ pub proof fn view_allows_for_the_truth(game: Game, viewer: Side) {
   claim every at: Pixel {
     if game.view(viewer).cannot_leak(at) { game.would_hold(at) }
   }
-
-  prove game.view(viewer).could_be(game.canvas)
 }
 
 // Returns the real canvas, once the game is over.

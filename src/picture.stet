@@ -80,7 +80,6 @@ fn row_line(row: Int, looks: [Look], has_shapes: Bool, has_color: Bool) -> Text 
   }
 
   number = "{row + 1}".pad_start(2)
-  prove number.size == 2 by { cases row }
   var line = "{number} "
   for done, look in looks {
     invariant if not has_color {
@@ -106,7 +105,6 @@ pub fn render(canvas: Canvas, shapes: [List<Pixel>], has_color: Bool) -> List<Te
 
   var looks = List.filled_by(grid.pixel_count, at => look_of(canvas.ground[at], canvas.paint[at]))
   for shape in shapes {
-    invariant looks.size == grid.pixel_count
     invariant if shapes.is_empty() {
       every pixel: Pixel {
         looks[pixel].glyph == glyph_for(canvas.ground[pixel], canvas.paint[pixel])

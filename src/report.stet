@@ -98,7 +98,6 @@ fn holes(canvas: Canvas, side: Side) -> Text {
 
   opening = if side is :player { "Your gaps: " } else { "Its gaps: " }
   if names.is_empty() { return "{opening}none." }
-  proof lists_each(opening, names, ", ", ".")
   "{opening}{names.join(", ")}."
 }
 
@@ -130,18 +129,4 @@ pub fn ending(canvas: Canvas, history: History, has_color: Bool) -> List<Text> {
 
   lines.push("Final score: {scores(history)}. {verdict}")
   lines
-}
-
-proof fn lists_each(opening: [u8], parts: [[u8]], separator: [u8], closing: [u8]) {
-  claim every part in parts { (opening + parts.join(separator) + closing).contains(part) }
-  decreases parts.size
-
-  last = parts.last() else return
-  rest = parts[..parts.size - 1]
-  whole = opening + parts.join(separator) + closing
-  prove appears_at(whole, last, whole.size - closing.size - last.size)
-  if rest.size > 0 {
-    lists_each(opening, rest, separator, separator + last + closing)
-    prove whole == opening + rest.join(separator) + (separator + last + closing)
-  }
 }

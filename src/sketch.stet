@@ -22,8 +22,6 @@ fn cuts(free: Mask) -> List<Stroke> {
 
     if not free[from] { continue }
     for (across, down) in [(1, 0), (0, 1), (1, 1), (-1, 1)] {
-      invariant every drawn in found, pixel in drawn.pixels { free[pixel] }
-
       if free_neighbor(free, from, -across, -down) is not none { continue }
       var to: Pixel = from
       spec var steps = 0

@@ -129,14 +129,13 @@ pub fn is_sure(view: View, shape: [Pixel]) -> Bool {
     if view.could_be(real) and connected(real.open_pixels(), shape[0], pixel) { reached.has(pixel) }
   } by {
     covers_the_truth(view, real)
-    flood.spreads(open, shape[0])
+
+    // Real paint has no open pixel that the worst case lacks, so it goes no further.
     flood.stays_within(real.open_pixels(), shape[0], wet => connected(open, shape[0], wet))
   }
 
   prove every real: Canvas {
     if view.could_be(real) { identical(real.blank_pixels(), view.canvas.blank_pixels()) }
-  } by {
-    canvas.looks_alike(real, view.side)
   }
 
   holds(view.canvas.blank_pixels(), shape, reached)

@@ -34,7 +34,6 @@ pub fn answer_keeps_secrets(
       and before_a.allows(move)
       and not game.paint_tells_apart(a, b) {
     game.moves_keep_secrets(before_a, before_b, move, a, b)
-    views_keep_secrets(a, b, :player)
   }
 
   proof_only(
@@ -54,6 +53,7 @@ pub fn computer_keeps_secrets(edit a: Game, edit b: Game, seed: u64) -> ProofOnl
       identical(in_a, in_b)
     }
   } by {
+    // The stated chance is the one part of the text that isn't made from the player's view.
     computer.states_no_secret(a, b, :player, at, seed)
   }
 

@@ -18,9 +18,7 @@ pub proof fn refusals_keep_secrets(a: Game, b: Game, move: Move) {
   views_keep_secrets(a, b, side)
   canvas.looks_alike(a.canvas, side)
   canvas.looks_alike(b.canvas, side)
-  prove identical(a.canvas.blank_pixels(), b.canvas.blank_pixels())
   prove every pixel: Pixel { a.canvas.is_free(pixel) == b.canvas.is_free(pixel) }
-  prove a.canvas.gaps_left(side) == b.canvas.gaps_left(side)
   if move is :draw(drawn, gaps) {
     prove a.canvas.refusal_to_draw(drawn, gaps) == b.canvas.refusal_to_draw(drawn, gaps)
   }
@@ -38,7 +36,6 @@ pub proof fn moves_keep_secrets(a: Game, b: Game, move: Move, next_a: Game, next
     open_a = a.canvas.open_pixels()
     open_b = b.canvas.open_pixels()
     flood.spreads(open_a, at)
-    flood.spreads(open_b, at)
     flood.stays_within(
       open_a,
       at,
@@ -54,12 +51,8 @@ pub proof fn moves_keep_secrets(a: Game, b: Game, move: Move, next_a: Game, next
     if next_a.history.turns.last()?.event is some(:poured(in_a))
         and next_b.history.turns.last()?.event is some(:poured(in_b)) {
       same_members_sorted(in_a.reached, in_b.reached, (x, y) => x < y)
-      prove in_a == in_b
     }
   }
-
-  prove next_a.history == next_b.history
-  prove next_a.canvas.paint == next_b.canvas.paint
 }
 
 // The same goes for two moves of the other side's that leave the same record.
