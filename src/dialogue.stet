@@ -52,6 +52,9 @@ pub fn answer(edit game: Game, line: Str, has_color: Bool) -> Text {
   proved require game.is_turn_of(:player)
   spec is_legal_move = command.parse(line) returns :play(move) and (old game).allows(move)
   claim if is_legal_move { not game.is_turn_of(:player) } else { game == old game }
+  claim if command.parse(line) returns :play(move) and (old game).allows(move) {
+    (old game).after(move) returns next and game == next
+  }
 
   {
     match command.parse(line) {
@@ -70,6 +73,7 @@ pub fn answer(edit game: Game, line: Str, has_color: Bool) -> Text {
 pub fn computer_turn(edit game: Game, seed: u64) -> Text {
   proved require game.is_turn_of(:computer)
   claim Game.play never failed
+  claim game == (old game).after(computer.take_turn(old game, seed))
 
   // It never throws away a game that it could have won by passing.
   claim if (old game).history.can_win_by_passing(:computer) { game.history.leader() == :computer }

@@ -24,18 +24,15 @@ pub fn answer_keeps_secrets(
   proved require differ_only_in_secrets(a, b, :player), a.is_turn_of(:player)
   claim succeeds and result
 
-  spec before_a = a
-  spec before_b = b
   proof views_keep_secrets(a, b, :player)
-  proof if command.parse(line) returns :play(move) { game.refusals_keep_secrets(a, b, move) }
-  in_a = answer(edit a, line, has_color)
-  in_b = answer(edit b, line, has_color)
-  proof if command.parse(line) returns :play(move)
-      and before_a.allows(move)
-      and not game.paint_tells_apart(a, b) {
-    game.moves_keep_secrets(before_a, before_b, move, a, b)
+  proof if command.parse(line) returns :play(move) {
+    game.refusals_keep_secrets(a, b, move)
+    game.moves_keep_secrets(a, b, move)
   }
 
+  in_a = answer(edit a, line, has_color)
+  in_b = answer(edit b, line, has_color)
+  proof if differ_only_in_secrets(a, b, :player) { views_keep_secrets(a, b, :player) }
   proof_only(
     game.paint_tells_apart(a, b) or (in_a == in_b and differ_only_in_secrets(a, b, :player))
   )

@@ -25,14 +25,17 @@ pub proof fn refusals_keep_secrets(a: Game, b: Game, move: Move) {
 }
 
 // Two games go on looking the same after the same move, until paint finds where they differ.
-pub proof fn moves_keep_secrets(a: Game, b: Game, move: Move, next_a: Game, next_b: Game) {
+pub proof fn moves_keep_secrets(a: Game, b: Game, move: Move) {
   require differ_only_in_secrets(a, b, a.history.next_side())
-  require a.after(move) returns in_a and in_a == next_a
-  require b.after(move) returns in_b and in_b == next_b
-  require not paint_tells_apart(next_a, next_b)
-  claim differ_only_in_secrets(next_a, next_b, a.history.next_side())
+  claim if a.after(move) returns next_a and b.after(move) returns next_b {
+    paint_tells_apart(next_a, next_b)
+      or differ_only_in_secrets(next_a, next_b, a.history.next_side())
+  }
 
-  if move is :pour(at) {
+  if move is :pour(at)
+      and a.after(move) returns next_a
+      and b.after(move) returns next_b
+      and not paint_tells_apart(next_a, next_b) {
     open_a = a.canvas.open_pixels()
     open_b = b.canvas.open_pixels()
     flood.spreads(open_a, at)
