@@ -5,6 +5,7 @@
 - **Does each stroke leave out a few pixels, or each player?** Each player, since an outline only "may" hide a gap. A side has a few gaps for the whole game, and needn't use them.
 - **What's an open edge?** The side that two pixels share, when neither is inked. Corners aren't edges, so a diagonal stroke holds paint.
 - **What stops the first pour, or the first leak, from taking the whole canvas?** Only a small region can be poured, and the canvas starts divided into panels by solid lines.
+- **Should the computer say what chance it gave a pour?** The spec doesn't ask for it, and its real estimate can give away a gap of its own that lies behind your wall. So it states the chance from what both sides can see, which now and then differs from the one that it acted on.
 
 ## Rules that must always hold
 1. Paint reaches exactly the pixels that are connected to the pour by open edges.
@@ -14,6 +15,7 @@
 5. Nobody paints or draws over a fill.
 6. A move that's refused costs me nothing.
 7. The final picture shows every fill and every hole.
+8. A legal move is accepted, and the shapes on offer are exactly those that can be poured.
 
 ## Other rules that a player would notice
 - The canvas is 26 by 13. Its six panels vary with the seed, and their frame has no gaps.
@@ -22,6 +24,6 @@
 - Your own gaps leak your own paint, and you aren't warned. Scores can be negative, and equal scores are a tie.
 - With no strokes left and nothing to pour, you pass automatically.
 - If you pass while the computer is ahead, it pours only what it's sure of, and otherwise passes to win. It's sure of a shape that would hold even if every pixel that might be a hidden gap of yours were one.
-- After a pour that it wasn't sure of, the computer says what chance it gave it, which is at most 99%. For that it counts its own hidden gaps as ink, or the number would give them away.
+- After a pour that it wasn't sure of, the computer says what chance it gave it, which is at most 99%. In deciding whether and what to say, it counts as ink any gap of its own that was hidden before the pour, or it would give them away.
 - The end of the input resigns, as `quit` does. Resigning loses whatever the score, and still shows the final picture.
 - Commands ignore case, and an empty line is `look`.

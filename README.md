@@ -41,17 +41,37 @@ Do you `pour a8` for 18? If you don't and it's solid, the computer will. And eac
 The final picture shows every fill and every gap, found or not. On a terminal it's in color, unless NO_COLOR is set.
 
 ## What's proved
-- A pour paints exactly the pixels that open edges connect to it.
-- A stroke has just the gaps that were asked for. From then on, no gap moves, closes or appears in it.
-- Changing your undiscovered gaps changes neither the computer's move nor its estimate of a pour. Each side's view of the canvas shows the other's undiscovered gaps as ink, and the real canvas is given out only when the game is over.
+**Moves**
+- A move is accepted exactly when the rules allow it: the game isn't over, a stroke is on dry blank pixels and within its side's strokes and gaps, and a pour is in a dry region of up to 20 pixels. A refused move or a mistyped line changes nothing.
+- A stroke runs straight from one end to the other, and has just the gaps that were asked for. Nothing else puts ink or a gap anywhere, and no gap moves or closes.
+- A pour paints exactly the pixels that open edges connect to it. Paint is never painted or drawn over.
 - A pour holds exactly when it reaches no blank pixel outside its shape. It then wins the shape's size, and otherwise loses it. Nothing else changes the score.
-- Paint is never painted or drawn over.
-- A refused move changes nothing.
+- The shapes on offer are exactly the regions that can be poured, and you pass automatically just when you have no stroke left and no pour.
+- The sides take turns until one resigns or both pass. Resigning loses, and otherwise the higher score wins.
+
+**Secrets**
+- Changing your undiscovered gaps changes neither the computer's move nor the chance that it states.
+- Changing the computer's undiscovered gaps changes nothing in the position, the shapes, or the answer to any line that you type, refusals included, until paint finds the difference. If the computer makes the same move with the same outcome, it also tells it in the same words, with the same chance.
+- Before the end, a game prints only those texts, the help and the prompt.
+
+That's proved a turn at a time. It stops at the computer's choice of move, which does depend on its own gaps: it won't pour into its own trap, and you may notice. Nor does it cover how long a reply takes, or what you could work out from the seed.
+
+**The computer**
+- The referee never refuses its move.
+- If you pass while it's ahead, it passes too, or makes a pour that holds wherever your hidden gaps lie. So it stays ahead.
+
+**The ending**
+- Unless reading or printing fails, a game ends by printing the real canvas. Without color, each pixel of that picture has the right two characters in the right place, so it shows every fill and every gap.
+- Below it there's a line for each pour, in order, and each gap is in its owner's list, as found or hidden.
+
+The proofs are about calls that return. They don't show that the program never panics or hangs.
 
 ## What's only tested
-- The limits on strokes and gaps, the list of shapes, and the final picture's every pixel, which are compared with a plain model over random games.
-- Reading commands, which pixels lie between a stroke's ends, the panels, the end of the game, and all that's printed, including that the screen keeps the computer's gaps secret.
-- How the computer plays: that avoiding a shape raises its suspicion, and that it beats players with fixed habits. The referee checks its moves as it does yours, and a refused one would stop the program.
+- The ending in color, the wording of its lines, and that its lists name no gap that isn't there. Its whole text, apart from the picture's labels and key, is compared with a plain model's over random games, as are the scores and which moves are accepted.
+- Reading commands, the names of pixels, the panels, and how the position, the shapes and each move are put into words and pictures during a game.
+- How the computer plays: its estimates, that avoiding a shape raises its suspicion, that it takes a shape that it's sure of, and that it beats players with fixed habits.
+
+No rule of the game rests on a check at run time, apart from the referee's own refusals.
 
 ## The code
 | In src/ | What it has |
@@ -59,4 +79,5 @@ The final picture shows every fill and every gap, found or not. On a terminal it
 | grid, flood, stroke | Pixels, where paint goes, and straight lines |
 | canvas, history, game, limits, refusal | The rules, and each side's view |
 | suspicion, sketch, computer | The computer's guesses, its strokes and its turn |
-| command, dialogue, picture, report, main | Reading and printing |
+| command, dialogue, picture, report, main | Reading, each turn's text, and printing |
+| proofs/ | That no turn gives away the computer's gaps |
