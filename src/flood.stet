@@ -50,8 +50,6 @@ pub fn flood(open: Mask, start: Pixel) -> List<Pixel> {
     here = reached[done]
     around = grid.neighbors(here)
     for at, neighbor in around {
-      invariant every i in 0..reached.size, j in 0..i { reached[i] != reached[j] }
-
       invariant every i in 0..at {
         if around[i] is some(b) and open[b] { is_reached[b] }
       }

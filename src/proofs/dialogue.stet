@@ -67,7 +67,6 @@ pub fn computer_keeps_secrets(edit a: Game, edit b: Game, seed: u64) -> ProofOnl
       a,
       b,
     )
-    views_keep_secrets(a, b, :player)
   }
 
   proof_only(a.history != b.history or (in_a == in_b and differ_only_in_secrets(a, b, :player)))
