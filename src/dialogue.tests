@@ -2,6 +2,7 @@ import random
 import ./canvas { Canvas }
 import ./grid { name_of }
 import ./helpers { draw, game_after, pour }
+import ./limits
 import ./stroke { Stroke }
 
 test "a pour that the computer wasn't sure of is told with its chance" {
@@ -20,6 +21,22 @@ test "a pour that the computer wasn't sure of is told with its chance" {
 test "a pour that it was sure of is told with no chance" {
   var game = game_after([draw("z2 y1"), pour("z1"), draw("m5 m6"), draw("a5 e1"), :pass])
   expect computer_turn(edit game, 1) == "The computer pours at a1. It holds: +10."
+}
+
+// The computer leads by a point, and has no strokes left, when the player passes. There's a sure
+// point at z13, and there are ten at a1.
+test "the computer doesn't hand back a turn in a game that it has won" {
+  var moves: List<Move> = [draw("z2 y1"), pour("z1")]
+  for row in 2..=limits.strokes_per_side { moves.append([:pass, draw("m{row} m{row}")]) }
+  var game = game_after(moves + [draw("a5 e1"), draw("z12 y13"), :pass])
+  while not game.history.is_over() {
+    _ = computer_turn(edit game, 1)
+    for line in ["pour a1", "pass"] {
+      if game.is_turn_of(:player) { _ = answer(edit game, line, has_color: false) }
+    }
+  }
+
+  expect game.history.leader() == :computer
 }
 
 // Moves stay in one corner, so that they often meet.
