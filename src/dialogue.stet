@@ -76,7 +76,9 @@ pub fn computer_turn(edit game: Game, seed: u64) -> Text {
   claim game == (old game).after(computer.take_turn(old game, seed))
 
   // It never throws away a game that it could have won by passing.
-  claim if (old game).history.can_win_by_passing(:computer) { game.history.leader() == :computer }
+  claim if (old game).history.can_win_by_passing(:computer) {
+    game.history.is_over() and game.history.leader() == :computer
+  }
 
   move = computer.take_turn(game, seed)
   doubt = if move is :pour(at) { computer.stated_chance(game, at, seed) } else { none }
