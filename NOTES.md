@@ -16,6 +16,7 @@
 6. A move that's refused costs me nothing.
 7. The final picture shows every fill and every hole.
 8. A legal move is accepted, and the shapes on offer are exactly those that can be poured.
+9. If I pass while the computer is ahead, it passes too, and wins.
 
 ## Other rules that a player would notice
 - The canvas is 26 by 13. Its six panels vary with the seed, and their frame has no gaps.
@@ -23,7 +24,6 @@
 - A gap is discovered when paint reaches it. Paint that fills a gap and gets no further still holds, and the gap's pixel scores nothing.
 - Your own gaps leak your own paint, and you aren't warned. Scores can be negative, and equal scores are a tie.
 - With no strokes left and nothing to pour, you pass automatically.
-- If you pass while the computer is ahead, it pours only what it's sure of, and otherwise passes to win. It's sure of a shape that would hold even if every pixel that might be a hidden gap of yours were one.
-- After a pour that it wasn't sure of, the computer says what chance it gave it, which is at most 99%. In deciding whether and what to say, it counts as ink any gap of its own that was hidden before the pour, or it would give them away.
+- After a pour that it wasn't sure of, the computer says what chance it gave it, which is at most 99%. It's sure of a shape that would hold even if every pixel that might be a hidden gap of yours were one. In deciding whether and what to say, it counts as ink any gap of its own that was hidden before the pour, or it would give them away.
 - The end of the input resigns, as `quit` does. Resigning loses whatever the score, and still shows the final picture.
 - Commands ignore case, and an empty line is `look`.

@@ -58,7 +58,7 @@ That's proved a turn at a time. It stops at the computer's choice of move, which
 
 **The computer**
 - The referee never refuses its move.
-- If you pass while it's ahead, it passes too, or makes a pour that holds wherever your hidden gaps lie. So it stays ahead.
+- If you pass while it's ahead, it passes too, and wins.
 
 **The ending**
 - Unless reading or printing fails, a game ends by printing the real canvas. Without color, each pixel of that picture has the right two characters in the right place, so it shows every fill and every gap.

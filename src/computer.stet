@@ -1,9 +1,7 @@
 // The computer's turn: whether to pour, draw or pass.
 import random
 import ./canvas { Side }
-import ./game {
-  Game, Move, View, differ_only_in_secrets, view_allows_for_the_truth, view_decides_legality,
-}
+import ./game { Game, Move, View, differ_only_in_secrets, view_decides_legality }
 import ./flood { flood }
 import ./grid { Pixel }
 import ./history { History }
@@ -38,9 +36,12 @@ fn is_private(view: View, bet: Bet) -> Bool {
 pub fn decide(view: View, edit rng: random.Rng) -> Move {
   claim if view.is_to_move() { view.allows(result) }
   claim result is not :resign
-  claim if view.history.can_win_by_passing(view.side) {
-    result is :pass or (result is :pour(at) and view.cannot_leak(at))
-  }
+  claim if view.history.can_win_by_passing(view.side) { result is :pass }
+
+  // After the other side's pass, a pass of its own would settle the game. Any other move, however
+  // safe, gives that side another turn.
+  winner_by_pass = if view.history.ends_in_pass() { view.history.leader() } else { none }
+  if winner_by_pass == view.side { return :pass }
 
   suspicion = Suspicion(view, edit rng)
   blank = view.canvas.blank_pixels()
@@ -51,14 +52,6 @@ pub fn decide(view: View, edit rng: random.Rng) -> Move {
   })
 
   bets.sort_by(bet => -bet.worth())
-
-  // After the other side's pass, a pass of its own would settle the game.
-  winner_by_pass = if view.history.ends_in_pass() { view.history.leader() } else { none }
-  if winner_by_pass == view.side {
-    // The samples can all miss an unlikely gap, so a chance of 1 isn't enough here.
-    sure = bets.first_where(bet => is_sure(view, bet.shape)) else return :pass
-    return sure.taken()
-  }
 
   is_desperate = winner_by_pass == view.side.other()
   var sketch = best_sketch(view, suspicion, edit rng)
@@ -84,16 +77,11 @@ fn rng_for(history: History, seed: u64) -> random.Rng { random.stream(seed, hist
 
 pub fn take_turn(game: Game, seed: u64) -> Move {
   claim if game.is_turn_of(:computer) { game.allows(result) }
-  claim if game.history.can_win_by_passing(:computer) {
-    result is :pass or (result is :pour(at) and game.would_hold(at))
-  }
+  claim if game.history.can_win_by_passing(:computer) { result is :pass }
 
   var rng = rng_for(game.history, seed)
   move = decide(game.view(:computer), edit rng)
   proof view_decides_legality(game, move)
-
-  // The real canvas is one of those that look like its view.
-  proof view_allows_for_the_truth(game, :computer)
   move
 }
 
@@ -102,6 +90,8 @@ pub fn take_turn(game: Game, seed: u64) -> Move {
 pub fn stated_chance(game: Game, at: Pixel, seed: u64) -> F64? {
   view = game.shared_view(:computer)
   shape = flood(view.canvas.blank_pixels(), at)
+
+  // The samples can all miss an unlikely gap, so a chance of 1 isn't enough here.
   if is_sure(view, shape) { return none }
   var rng = rng_for(view.history, seed)
   Suspicion(view, edit rng).hold_chance(shape)

@@ -33,7 +33,7 @@ test "when it's ahead and the player passes, it takes the win" {
 
 // The computer leads by a point, and the player has passed. Three strokes wall a1 in, so few
 // samples have gaps that line up.
-test "it doesn't risk a won game on a leak that its samples happened to miss" {
+test "it isn't sure of a shape just because its samples happened to miss the leak" {
   moves: List<Move> = [
     draw("b1 b6", "b1"),
     draw("z2 y1"),
@@ -44,10 +44,14 @@ test "it doesn't risk a won game on a leak that its samples happened to miss" {
     :pass,
   ]
   expect pour_count(moves) == 0
+  for seed in 0..40 {
+    expect stated_chance(game_after(moves), pixel("a1"), u64(seed)) is not none
+  }
 }
 
-test "it adds a shape that can't leak to a won game" {
-  expect pour_count([draw("z2 y1"), pour("z1"), draw("m5 m6"), draw("a5 e1"), :pass]) == 40
+test "it takes the win even over a shape that can't leak" {
+  ahead = game_after([draw("z2 y1"), pour("z1"), draw("m5 m6"), draw("a5 e1"), :pass])
+  for seed in 0..40 { expect take_turn(ahead, u64(seed)) == :pass }
 }
 
 test "rather than lose by passing, it takes a long shot" {

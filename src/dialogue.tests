@@ -19,7 +19,7 @@ test "a pour that the computer wasn't sure of is told with its chance" {
 }
 
 test "a pour that it was sure of is told with no chance" {
-  var game = game_after([draw("z2 y1"), pour("z1"), draw("m5 m6"), draw("a5 e1"), :pass])
+  var game = game_after([:pass, draw("a5 e1"), :pass])
   expect computer_turn(edit game, 1) == "The computer pours at a1. It holds: +10."
 }
 

@@ -203,7 +203,6 @@ pub spec fn View.could_be(self, real: Canvas) -> Bool {
   real.seen_by(@side) == @canvas and real.gaps_left(@side.other()) >= 0
 }
 
-pub spec fn Game.would_hold(self, at: Pixel) -> Bool { @canvas.would_hold(at) }
 pub spec fn Game.allows(self, move: Move) -> Bool { is_legal(@canvas, @history, move) }
 
 pub fn Game.is_turn_of(self, side: Side) -> Bool {
@@ -216,12 +215,6 @@ pub proof fn view_decides_legality(game: Game, move: Move) {
   claim game.view(game.history.next_side()).is_to_move() == not game.history.is_over()
 
   canvas.looks_alike(game.canvas, game.history.next_side())
-}
-
-pub proof fn view_allows_for_the_truth(game: Game, viewer: Side) {
-  claim every at: Pixel {
-    if game.view(viewer).cannot_leak(at) { game.would_hold(at) }
-  }
 }
 
 // Returns the real canvas, once the game is over.
