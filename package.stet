@@ -3,3 +3,8 @@ stet 55 sha384:26ddffcae810c9e652173bd82c143449b901fbec22662ef3d37be99e9c436ea6b
 // The game only reads and prints lines, so it may use no files, hosts or programs.
 limits src/main.stet
   may run nothing
+
+  // The proofs of secrecy are about dialogue's turns, so nothing else may move or look at a side's
+  // secrets, apart from the computer as it chooses.
+  only src/dialogue may use src/game.Game.play, src/game.Game.after
+  only src/dialogue, src/computer may use src/game.Game.view

@@ -44,6 +44,9 @@ fn play(seed: u64, has_color: Bool) {
   claim never uses Stdout except [Console.print]
   claim never uses Log
 
+  // The computer's luck is fixed before the game, so it can't carry a secret.
+  claim before dialogue.computer_turn(_, its_seed) { its_seed == seed }
+
   // Unless the input breaks, it ends by printing the final picture.
   claim if succeeds {
     any dialogue.ending(_, _) returned ending {
