@@ -5,7 +5,10 @@
 - **Does each stroke leave out a few pixels, or each player?** Each player, since an outline only "may" hide a gap. A side has a few gaps for the whole game, and needn't use them.
 - **What's an open edge?** The side that two pixels share, when neither is inked. Corners aren't edges, so a diagonal stroke holds paint.
 - **What stops the first pour, or the first leak, from taking the whole canvas?** Only a small region can be poured, and the canvas starts divided into panels by solid lines.
-- **Should the computer say what chance it gave a pour?** The spec doesn't ask for it, and its real estimate can give away a gap of its own that lies behind your wall. So it states the chance from what both sides can see, which now and then differs from the one that it acted on.
+- **Should the computer say what chance it gave a pour?** The spec doesn't ask for it, and its real estimate can give away a gap of its own that lies behind your wall. So it states the chance from what both sides can see, which now and then differs from the one that it acted on. If you wall in one of its gaps, it may even take a risk and state no chance, as though it were sure. The alternative is never to state one.
+- **Should the computer pass first when it's behind?** It does when no stroke or pour looks worth it, though you can then pass and win. It takes a long shot only after your pass. The alternative is to take those shots before any pass, which would win it a few more games, and end many with a string of leaks.
+- **Should its own traps be harder to read?** It leaves a solid shape of its own for a turn only one time in five, so about nine in ten of those that it leaves are traps. Waiting more often would hide them better, and give you more chances to take the solid ones.
+- **Does the seed have to withstand a cheat?** A new game's seed is below a million, so that it's easy to type again. A script can try them all in minutes, match the panels and the first few replies, and read the computer's gaps from a replay. The alternative is a seed of up to 20 digits.
 
 ## Rules that must always hold
 1. Paint reaches exactly the pixels that are connected to the pour by open edges.

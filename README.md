@@ -50,11 +50,11 @@ The final picture shows every fill and every gap, found or not. On a terminal it
 - The sides take turns until one resigns or both pass. Resigning loses, and otherwise the higher score wins.
 
 **Secrets**
-- Changing your undiscovered gaps changes neither the computer's move nor the chance that it states.
+- Changing your undiscovered gaps changes neither the computer's move nor the chance that it states. Its seed is the same on every turn, so that can't tell it either.
 - Changing the computer's undiscovered gaps changes nothing in the position, the shapes, or the answer to any line that you type, refusals included, until paint finds the difference. If the computer makes the same move with the same outcome, it also tells it in the same words, with the same chance.
 - Before the end, a game prints only those texts, the help and the prompt.
 
-That's proved a turn at a time. It stops at the computer's choice of move, which does depend on its own gaps: it won't pour into its own trap, and you may notice. Nor does it cover how long a reply takes, or what you could work out from the seed.
+That's proved a turn at a time. It stops at the computer's choice of move, which does depend on its own gaps: a shape that it draws and then leaves is usually a trap. Nor does it cover how long a reply takes, or the seed: anyone who knows or finds that can replay the game, quit, and read the computer's gaps.
 
 **The computer**
 - The referee never refuses its move.
@@ -67,7 +67,7 @@ That's proved a turn at a time. It stops at the computer's choice of move, which
 The proofs are about calls that return. They don't show that the program never panics or hangs.
 
 ## What's only tested
-- The ending in color, the wording of its lines, and that its lists name no gap that isn't there. Its whole text, apart from the picture's labels and key, is compared with a plain model's over random games, as are the scores and which moves are accepted.
+- The ending in color, the wording of its lines, the score and winner that it prints, and that its lists name no gap that isn't there. Its whole text, apart from the picture's labels and key, is compared with a plain model's over random games, as are the scores and which moves are accepted.
 - Reading commands, the names of pixels, the panels, and how the position, the shapes and each move are put into words and pictures during a game.
 - How the computer plays: its estimates, that avoiding a shape raises its suspicion, that it takes a shape that it's sure of, and that it beats players with fixed habits.
 
