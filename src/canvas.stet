@@ -166,6 +166,12 @@ pub fn Canvas.seen_by(self, viewer: Side) -> Canvas {
   Canvas { ground, paint: @paint }
 }
 
+// A dry pixel that has paint beside it has stopped that paint, so it's solid.
+pub fn Canvas.may_be_gap(self, pixel: Pixel) -> Bool {
+  @paint[pixel] is not none
+    or not grid.neighbors(pixel).any(next => next is some(beside) and @paint[beside] is not none)
+}
+
 pub spec fn Canvas.can_draw(self, drawn: Stroke, gaps: [Pixel]) -> Bool {
   (every pixel in drawn.pixels { @is_free(pixel) }) and every gap in gaps { drawn.pixels.has(gap) }
 }
@@ -248,6 +254,14 @@ pub spec fn Canvas.would_hold(self, at: Pixel) -> Bool {
   }
 }
 
+// Returns the shape that a pour at `at` would be a bet on, or fails as that pour would.
+pub fn Canvas.shape_at(self, at: Pixel) -> List<Pixel> {
+  if not @is_free(at) { fail Refusal.taken(at) }
+  shape = flood(@blank_pixels(), at)
+  if shape.size > limits.max_shape_size { fail Refusal.too_large(at, shape.size) }
+  shape
+}
+
 pub fn Canvas.pour(edit self, side: Side, at: Pixel) -> Pour {
   spec open = (old @open_pixels())
   claim succeeds == (old self).can_pour(at)
@@ -277,10 +291,7 @@ pub fn Canvas.pour(edit self, side: Side, at: Pixel) -> Pour {
   claim if succeeds { result.held == (old self).would_hold(at) }
   claim if succeeds { result.reached.strictly_sorted((a, b) => a < b) }
 
-  if not @is_free(at) { fail Refusal.taken(at) }
-  shape = flood(@blank_pixels(), at)
-  if shape.size > limits.max_shape_size { fail Refusal.too_large(at, shape.size) }
-
+  shape = @shape_at(at)
   reached = flood(@open_pixels(), at)
   held = holds(@blank_pixels(), shape, reached)
   proof only_reaches_dry_pixels(self, at)

@@ -3,13 +3,14 @@ import ./game { Move }
 import ./grid { Pixel }
 import ./stroke { Stroke }
 
-pub type Command = play(Move) | look | help
-pub type Typo = unknown_command | bad_draw | bad_pour | bad_pixel
+pub type Command = play(Move) | check(Pixel?) | look | help
+pub type Typo = unknown_command | bad_draw | bad_pour | bad_check | bad_pixel
 
 pub table Typo.message(self) -> Str {
-  :unknown_command => "The commands are draw, pour, pass, look, help and quit."
+  :unknown_command => "The commands are draw, pour, pass, check, look, help and quit."
   :bad_draw        => "Name both ends, as in: draw a5 e1. To leave a gap: draw a5 e1 gap c3"
   :bad_pour        => "Name one pixel of a shape, as in: pour a1"
+  :bad_check       => "Name one pixel or none, as in: check a1"
   :bad_pixel       => "A pixel is a column and a row, from a1 to z13."
 }
 
@@ -30,6 +31,9 @@ pub fn parse(line: Str) -> Command {
     ["pour", at] => :play(:pour(pixel_named(at)))
     ["pour", ..] => fail Typo.bad_pour
     ["pass"] => :play(:pass)
+    ["check"] => :check(none)
+    ["check", at] => :check(pixel_named(at))
+    ["check", ..] => fail Typo.bad_check
     ["quit"] => :play(:resign)
     [] | ["look"] => :look
     ["help" | "?"] => :help

@@ -1,4 +1,4 @@
-import ./helpers { draw, pour }
+import ./helpers { draw, pixel, pour }
 import ./refusal { Refusal }
 
 test "each command is read, in any case and with any spacing" {
@@ -23,6 +23,13 @@ test "other mistakes are told apart" {
   expect parse(each("pour", "pour a1 a2")) fails Typo.bad_pour
   expect parse("pour 1a") fails Typo.bad_pixel
   expect parse(each("paint a1", "pass a1")) fails Typo.unknown_command
+}
+
+test "check takes one pixel or none" {
+  expect parse("check") == :check(none)
+  expect parse("Check B2") == :check(pixel("b2"))
+  expect parse("check a1 a8") fails Typo.bad_check
+  expect parse("check 1a") fails Typo.bad_pixel
 }
 
 test "no text makes it panic" (start: Text, from: Text, to: Text) {

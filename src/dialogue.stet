@@ -1,5 +1,6 @@
 // Takes each turn of a game, and returns what to print. It does no printing
 // itself, so that two games can be compared.
+import ./advice
 import ./command { Typo }
 import ./computer
 import ./game { Game, Move, differ_only_in_secrets, views_keep_secrets, view_decides_legality }
@@ -59,6 +60,7 @@ pub fn answer(edit game: Game, line: Str, has_color: Bool) -> Text {
   {
     match command.parse(line) {
       :play(move) => play_and_tell(edit game, move)
+      :check(at) => advice.check(game.view(:player).canvas, at)
       :look => position(game, has_color)
       :help => report.help()
     }

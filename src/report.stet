@@ -1,4 +1,4 @@
-// Everything that's said to the player. Until the end, it's all made from the player's view.
+// What's said to the player about the game. Until the end, it's all made from the player's view.
 import ./canvas { Canvas, Pour, Side }
 import ./game { View }
 import ./grid { Pixel, name_of }
@@ -18,11 +18,18 @@ pub fn help() -> Text {
       draw a5 e1 gap c3   the same to its eyes, but with c3 left out
       pour a1             pour into the shape at a1
       pass                two passes in a row end the game
+      check, check a1     which shapes are safe to pour
       look, help, quit
     """
 }
 
-fn listed(pixels: [Pixel]) -> Text { pixels.sorted().map(name_of).join(", ") }
+pub fn listed(pixels: [Pixel]) -> Text { pixels.sorted().map(name_of).join(", ") }
+
+// Returns its first pixel in reading order and its size, as in "a1 for 10".
+pub fn region_name(region: [Pixel]) -> Text {
+  first = region.min() else panic("a region has pixels")
+  "{name_of(first)} for {region.size}"
+}
 
 fn scores(history: History) -> Text {
   "you {history.score(:player)}, computer {history.score(:computer)}"
@@ -67,7 +74,7 @@ pub fn position(view: View, has_color: Bool) -> Text {
   strokes = history.strokes_left(:player).with_noun("stroke", "strokes")
   gaps = view.canvas.gaps_left(:player).with_noun("gap", "gaps")
   its_strokes = history.strokes_left(:computer).with_noun("stroke", "strokes")
-  shapes = view.canvas.shapes().map(shape => "{name_of(shape[0])} for {shape.size}")
+  shapes = view.canvas.shapes().map(shape => region_name(shape))
   var lines = picture.render(view.canvas, view.canvas.shapes(), has_color)
   lines.push("Score: {scores(history)}. You have {strokes} and {gaps}. It has {its_strokes}.")
   lines.push(if shapes.is_empty() { "Nothing to pour." } else { "Shapes: {shapes.join(", ")}." })

@@ -78,7 +78,7 @@ fn tells(view: View) -> List<Tell> {
 fn bluff_rate(seen: Canvas, strokes: [Stroke]) -> F64 {
   // The latest stroke has had no chance to be tested. The usual rate counts as three strokes.
   earlier = strokes.first_items(max(strokes.size - 1, 0))
-  doubtful_count = earlier.count(drawn => drawn.pixels.any(pixel => may_be_gap(seen, pixel)))
+  doubtful_count = earlier.count(drawn => drawn.pixels.any(pixel => seen.may_be_gap(pixel)))
   min((3.0 * usual_bluff_rate + F64(doubtful_count)) / F64(3 + earlier.size), usual_bluff_rate)
 }
 
@@ -93,18 +93,11 @@ fn suspects(view: View) -> List<(Pixel, F64)> {
     stroke_chance = if has_known_gap { rate / 4.0 } else { rate }
     chance = 1.0 - (1.0 - stroke_chance).pow(1.0 / F64(drawn.pixels.size))
     for pixel in drawn.pixels {
-      if seen.ground[pixel] is :ink(_) and may_be_gap(seen, pixel) { found.push((pixel, chance)) }
+      if seen.ground[pixel] is :ink(_) and seen.may_be_gap(pixel) { found.push((pixel, chance)) }
     }
   }
 
   found
-}
-
-// A dry pixel that has paint beside it has stopped that paint, so it's solid.
-fn may_be_gap(seen: Canvas, pixel: Pixel) -> Bool {
-  seen.paint[pixel] is not none
-    or not grid.neighbors(pixel)
-      .any(next => next is some(beside) and seen.paint[beside] is not none)
 }
 
 // Returns the pixels that would be open if the other side had a gap wherever it might have one.
@@ -115,7 +108,7 @@ fn worst_case(view: View) -> Mask {
   has_unfound = seen.gaps_left(rival) > 0
   grid.mask_where(
     pixel => open[pixel]
-      or (has_unfound and seen.ground[pixel] == :ink(rival) and may_be_gap(seen, pixel))
+      or (has_unfound and seen.ground[pixel] == :ink(rival) and seen.may_be_gap(pixel))
   )
 }
 
