@@ -1,12 +1,17 @@
 // The replies that help the player to plan a move. They're all made from the player's view.
 import ./canvas { Canvas }
+import ./flood
 import ./grid { Pixel }
+import ./limits { max_shape_size }
+import ./picture
 import ./report { listed, region_name }
+import ./stroke { Stroke }
 import ./verdict { judge }
 
-fn verdict_line(seen: Canvas, shape: [Pixel]) -> Text {
-  name = region_name(shape)
-  match judge(seen, shape) {
+fn verdict_line(seen: Canvas, region: [Pixel]) -> Text {
+  name = region_name(region)
+  if region.size > max_shape_size { return "{name}: too large." }
+  match judge(seen, region) {
     :safe => "{name}: safe."
     :leaks(through) => "{name}: leaks through {listed(through)}."
     :at_risk(gap_count, among) =>
@@ -14,12 +19,22 @@ fn verdict_line(seen: Canvas, shape: [Pixel]) -> Text {
   }
 }
 
-fn verdict_lines(seen: Canvas, shapes: [List<Pixel>]) -> Text {
-  if shapes.is_empty() { return "Nothing to pour." }
-  shapes.map(shape => verdict_line(seen, shape)).join("\n")
+fn verdict_lines(seen: Canvas, regions: [List<Pixel>]) -> Text {
+  if regions.is_empty() { return "Nothing to pour." }
+  regions.map(region => verdict_line(seen, region)).join("\n")
 }
 
 // Judges the shape at `at`, or else every shape.
 pub fn check(seen: Canvas, at: Pixel?) -> Text {
   verdict_lines(seen, if at is some(pixel) { [seen.shape_at(pixel)] } else { seen.shapes() })
+}
+
+// Shows what a stroke would do. `after` is the canvas as the player would then see it.
+pub fn preview(after: Canvas, drawn: Stroke, has_color: Bool) -> Text {
+  regions = flood.regions(after.free_pixels())
+    .filter(region => region.size <= max_shape_size or drawn.borders(region))
+  var lines: List<Text> = ["If you draw {drawn.name()}:"]
+  lines.append(picture.render(after, after.shapes(), has_color))
+  lines.push(verdict_lines(after, regions))
+  lines.join("\n")
 }

@@ -1,4 +1,4 @@
-import ./helpers { draw, pixel, pour }
+import ./helpers { draw, line, pixel, pixels, pour }
 import ./refusal { Refusal }
 
 test "each command is read, in any case and with any spacing" {
@@ -25,6 +25,12 @@ test "other mistakes are told apart" {
   expect parse(each("paint a1", "pass a1")) fails Typo.unknown_command
 }
 
+test "try takes the same words as draw" {
+  expect parse("try a5 e1") == :preview(line("a5 e1"), [])
+  expect parse("TRY a5 e1 {each("gap", "gaps")} c3 d2") == :preview(line("a5 e1"), pixels("c3 d2"))
+  expect parse(each("try", "try a5", "try a5 e1 gap", "try a5 e1 c3")) fails Typo.bad_try
+}
+
 test "check takes one pixel or none" {
   expect parse("check") == :check(none)
   expect parse("Check B2") == :check(pixel("b2"))
@@ -33,5 +39,5 @@ test "check takes one pixel or none" {
 }
 
 test "no text makes it panic" (start: Text, from: Text, to: Text) {
-  _ = parse("{each("", "draw ", "pour ")}{start} {from} {to}") catch _ { return }
+  _ = parse("{each("", "draw ", "pour ", "try ", "check ")}{start} {from} {to}") catch _ { return }
 }

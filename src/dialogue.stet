@@ -60,6 +60,8 @@ pub fn answer(edit game: Game, line: Str, has_color: Bool) -> Text {
   {
     match command.parse(line) {
       :play(move) => play_and_tell(edit game, move)
+      :preview(drawn, gaps) =>
+        advice.preview(game.after(:draw(drawn, gaps)).view(:player).canvas, drawn, has_color)
       :check(at) => advice.check(game.view(:player).canvas, at)
       :look => position(game, has_color)
       :help => report.help()

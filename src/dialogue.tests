@@ -110,3 +110,22 @@ test "two games read the same wherever the computer's gaps are, until paint find
     expect screens[0] == screens[1]
   }
 }
+
+test "try shows the picture that draw would leave, with its key and without the score" {
+  has_color = each(false, true)
+  var game = game_after([:pass, draw("z3 x1", "y2")])
+  tried = answer(edit game, "try a5 e1 gap c3", has_color)
+  _ = answer(edit game, "draw a5 e1 gap c3", has_color)
+  expect tried.lines()[0] == "If you draw a5 to e1:"
+  expect tried.lines()[1..16] == position(game, has_color).lines()[1..16]
+  expect tried.lines()[16..] == [
+    "a1 for 10: leaks through c3.",
+    "f1 for 317: too large.",
+    "y1 for 3: at risk from 1 gap, among x1, y2, z3.",
+  ]
+}
+
+test "try has nothing to pour if there's no shape, and no region beside its stroke" {
+  var game = game_after([draw("a2 b1"), :pass])
+  expect answer(edit game, "try a1 a1", has_color: false).lines()[16..] == ["Nothing to pour."]
+}

@@ -171,6 +171,13 @@ pub fn Game.play(edit self, move: Move) -> Turn {
   turn
 }
 
+// Returns the game as it would be after a move, or fails as `play` would.
+pub fn Game.after(self, move: Move) -> Game {
+  var next = self
+  _ = next.play(move)
+  next
+}
+
 // All that one side knows. The computer plays from its view, and the screen is drawn from the
 // player's.
 pub data View { side: Side, canvas: Canvas, history: History }

@@ -114,3 +114,51 @@ test "a shape is safe if a leak needs more gaps than the computer has left" with
     Shapes: o1 for 6, m2 for 5, o3 for 9.
     """)
 }
+
+test "try judges every shape, and names the larger regions beside its stroke" with scenarios {
+  expect_session(1, """
+    > check
+    Nothing to pour.
+    > try a5 e1
+    If you draw a5 to e1:
+    a1 for 10: safe.
+    f1 for 39: too large.
+    > try a5 e1 gap c3
+    If you draw a5 to e1:
+    a1 for 10: leaks through c3.
+    f1 for 39: too large.
+    > try e1 e6
+    If you draw e1 to e6:
+    a1 for 24: too large.
+    f1 for 24: too large.
+    > TRY C3 C3 GAPS C3
+    If you draw c3:
+    a1 for 53: too large.
+    > draw a5 e1 gap c3
+    You draw a5 to e1.
+    The computer draws d8 to d13.
+    Shapes: a1 for 10, a8 for 18.
+    > check
+    a1 for 10: leaks through c3.
+    a8 for 18: at risk from 1 gap, among d8, d9, d10, d11, d12, d13.
+    > check b2
+    a1 for 10: leaks through c3.
+    > try e8 e13
+    If you draw e8 to e13:
+    a1 for 10: leaks through c3.
+    a8 for 18: safe.
+    f8 for 24: too large.
+    > try e8 e13 gap e11
+    If you draw e8 to e13:
+    a1 for 10: leaks through c3.
+    a8 for 18: at risk from 1 gap, among d11.
+    f8 for 24: too large.
+    > try h1 h2 gap h1
+    If you draw h1 to h2:
+    a1 for 10: leaks through h1, c3.
+    f1 for 37: too large.
+    a8 for 18: at risk from 1 gap, among d8, d9, d10, d11, d12, d13.
+    > look
+    Shapes: a1 for 10, a8 for 18.
+    """)
+}

@@ -18,6 +18,7 @@ pub fn help() -> Text {
       draw a5 e1 gap c3   the same to its eyes, but with c3 left out
       pour a1             pour into the shape at a1
       pass                two passes in a row end the game
+      try a5 e1 gap c3    see a stroke before you draw it
       check, check a1     which shapes are safe to pour
       look, help, quit
     """

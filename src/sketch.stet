@@ -80,7 +80,7 @@ fn plan(view: View, suspicion: Suspicion, odds: Odds, free_before: Mask, drawn: 
   for shape in regions(free) {
     invariant every prize in prizes, spot in prize.spots { drawn.pixels.has(spot) }
 
-    if shape.size > limits.max_shape_size or not borders(drawn, shape) { continue }
+    if shape.size > limits.max_shape_size or not drawn.borders(shape) { continue }
     spots = weak_spots(free, shape)
     own = spots.filter(spot => view.canvas.ground[spot].owner() == view.side)
     others = spots.filter(spot => view.canvas.ground[spot].owner() == view.side.other())
@@ -108,12 +108,6 @@ fn plan(view: View, suspicion: Suspicion, odds: Odds, free_before: Mask, drawn: 
   if_bluff = odds.call * best.value
   worth += odds.bluff * if_bluff + (1.0 - odds.bluff) * if_solid
   Plan { drawn, worth, hiding_places: best.spots }
-}
-
-fn borders(drawn: Stroke, shape: [Pixel]) -> Bool {
-  drawn.pixels.any(
-    pixel => grid.neighbors(pixel).any(next => next is some(beside) and shape.has(beside))
-  )
 }
 
 pub data Sketch { move: Move, worth: F64 }

@@ -38,3 +38,10 @@ pub fn Stroke.name(self) -> Text {
   first = grid.name_of(@pixels[0])
   if @pixels.size == 1 { first } else { "{first} to {grid.name_of(@pixels[@pixels.size - 1])}" }
 }
+
+// Whether it shares an edge with the region.
+pub fn Stroke.borders(self, region: [Pixel]) -> Bool {
+  @pixels.any(
+    pixel => grid.neighbors(pixel).any(next => next is some(beside) and region.has(beside))
+  )
+}

@@ -1,13 +1,6 @@
 // Shows that no move gives away a gap that paint hasn't found.
 part of game
 
-// `play`, in a form that claims can call.
-pub fn Game.after(self, move: Move) -> Game {
-  var next = self
-  _ = next.play(move)
-  next
-}
-
 // The other side's undiscovered gaps decide neither whether a move is refused, nor why.
 pub proof fn refusals_keep_secrets(a: Game, b: Game, move: Move) {
   require differ_only_in_secrets(a, b, a.history.next_side())
