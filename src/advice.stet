@@ -1,9 +1,12 @@
 // The replies that help the player to plan a move. They're all made from the player's view.
 import ./canvas { Canvas }
+import ./cuts { Cut }
 import ./flood
-import ./grid { Pixel }
+import ./game { View }
+import ./grid { Pixel, name_of }
 import ./limits { max_shape_size }
 import ./picture
+import ./refusal { Refusal }
 import ./report { listed, region_name }
 import ./stroke { Stroke }
 import ./verdict { judge }
@@ -37,4 +40,21 @@ pub fn preview(after: Canvas, drawn: Stroke, has_color: Bool) -> Text {
   lines.append(picture.render(after, after.shapes(), has_color))
   lines.push(verdict_lines(after, regions))
   lines.join("\n")
+}
+
+fn cut_line(cut: Cut) -> Text {
+  (from, to) = cut.drawn.ends()
+  "draw {name_of(from)} {name_of(to)}: {region_name(cut.shape)}."
+}
+
+// Lists the best cuts of the region at `at`, or else the best one of every region.
+pub fn suggest_cuts(view: View, at: Pixel?) -> Text {
+  if view.history.strokes_left(:player) <= 0 { fail Refusal.no_strokes_left }
+  best = match at {
+    none => cuts.best_of_each_region(view.canvas)
+    some(pixel) if view.canvas.is_free(pixel) => cuts.best_of_region(view.canvas, pixel)
+    some(pixel) => fail Refusal.taken(pixel)
+  }
+
+  if best.is_empty() { "No cuts." } else { best.map(cut_line).join("\n") }
 }

@@ -3,15 +3,23 @@ import ./game { Move }
 import ./grid { Pixel }
 import ./stroke { Stroke }
 
-pub type Command = play(Move) | preview(Stroke, gaps: List<Pixel>) | check(Pixel?) | look | help
-pub type Typo = unknown_command | bad_draw | bad_pour | bad_try | bad_check | bad_pixel
+pub type Command =
+  | play(Move)
+  | preview(Stroke, gaps: List<Pixel>)
+  | check(Pixel?)
+  | cuts(Pixel?)
+  | look
+  | help
+
+pub type Typo = unknown_command | bad_draw | bad_pour | bad_try | bad_check | bad_cuts | bad_pixel
 
 pub table Typo.message(self) -> Str {
-  :unknown_command => "The commands are draw, pour, pass, try, check, look, help and quit."
+  :unknown_command => "The commands are draw, pour, pass, try, check, cuts, look, help and quit."
   :bad_draw        => "Name both ends, as in: draw a5 e1. To leave a gap: draw a5 e1 gap c3"
   :bad_pour        => "Name one pixel of a shape, as in: pour a1"
   :bad_try         => "Name both ends, as in: try a5 e1. To leave a gap: try a5 e1 gap c3"
   :bad_check       => "Name one pixel or none, as in: check a1"
+  :bad_cuts        => "Name one pixel or none, as in: cuts a1"
   :bad_pixel       => "A pixel is a column and a row, from a1 to z13."
 }
 
@@ -47,6 +55,9 @@ pub fn parse(line: Str) -> Command {
     ["check"] => :check(none)
     ["check", at] => :check(pixel_named(at))
     ["check", ..] => fail Typo.bad_check
+    ["cuts"] => :cuts(none)
+    ["cuts", at] => :cuts(pixel_named(at))
+    ["cuts", ..] => fail Typo.bad_cuts
     ["quit"] => :play(:resign)
     [] | ["look"] => :look
     ["help" | "?"] => :help

@@ -39,5 +39,7 @@ test "check takes one pixel or none" {
 }
 
 test "no text makes it panic" (start: Text, from: Text, to: Text) {
-  _ = parse("{each("", "draw ", "pour ", "try ", "check ")}{start} {from} {to}") catch _ { return }
+  _ = parse("{each("", "draw ", "pour ", "try ", "check ", "cuts ")}{start} {from} {to}") catch _ {
+    return
+  }
 }

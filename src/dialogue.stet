@@ -63,6 +63,7 @@ pub fn answer(edit game: Game, line: Str, has_color: Bool) -> Text {
       :preview(drawn, gaps) =>
         advice.preview(game.after(:draw(drawn, gaps)).view(:player).canvas, drawn, has_color)
       :check(at) => advice.check(game.view(:player).canvas, at)
+      :cuts(at) => advice.suggest_cuts(game.view(:player), at)
       :look => position(game, has_color)
       :help => report.help()
     }

@@ -20,6 +20,7 @@ pub fn help() -> Text {
       pass                two passes in a row end the game
       try a5 e1 gap c3    see a stroke before you draw it
       check, check a1     which shapes are safe to pour
+      cuts, cuts a1       strokes that make a safe shape
       look, help, quit
     """
 }

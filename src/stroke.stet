@@ -33,6 +33,8 @@ pub fn Stroke.new(from: Pixel, to: Pixel) -> Stroke {
   Stroke { pixels: List.filled_by(size, at => Pixel(from + at * step)) }
 }
 
+pub fn Stroke.ends(self) -> (Pixel, Pixel) { (@pixels[0], @pixels[@pixels.size - 1]) }
+
 // Returns its ends, as in "a4 to d1".
 pub fn Stroke.name(self) -> Text {
   first = grid.name_of(@pixels[0])

@@ -53,6 +53,10 @@ fn weakest_pixels(seen: Canvas, shape: [Pixel], gap_count: Int) -> List<Pixel> {
   found
 }
 
+pub fn is_safe(seen: Canvas, shape: [Pixel]) -> Bool {
+  fewest_gaps(seen, seen.open_pixels(), shape) is none
+}
+
 pub fn judge(seen: Canvas, shape: [Pixel]) -> Verdict {
   open = seen.open_pixels()
   gap_count = fewest_gaps(seen, open, shape) else return :safe
