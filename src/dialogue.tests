@@ -52,11 +52,13 @@ fn corner_stroke(edit rng: random.Rng) -> Stroke {
 fn any_line(edit rng: random.Rng) -> Text {
   first = name_of(corner_pixel(edit rng))
   second = name_of(corner_pixel(edit rng))
-  match rng.below(12) {
+  match rng.below(14) {
     0..=3 => "draw {first} {second}"
     4..=6 => "draw {first} {second} gap {first}"
     7 => "draw {first} {second} gap {name_of(corner_pixel(edit rng))}"
     8..=10 => "pour {first}"
+    11 => "try {first} {second} gap {first}"
+    12 => if rng.chance(0.5) { "check" } else { "check {first}" }
     else => rng.choice(["look", "help", "pour", "paint {first}"]) else panic("there are choices")
   }
 }
