@@ -30,6 +30,11 @@ pub fn answer_keeps_secrets(
     game.moves_keep_secrets(a, b, move)
   }
 
+  proof if command.parse(line) returns :preview(drawn, gaps) {
+    game.refusals_keep_secrets(a, b, :draw(drawn, gaps))
+    game.strokes_keep_secrets(a, b, drawn, gaps)
+  }
+
   in_a = answer(edit a, line, has_color)
   in_b = answer(edit b, line, has_color)
   proof if differ_only_in_secrets(a, b, :player) { views_keep_secrets(a, b, :player) }

@@ -51,6 +51,23 @@ pub proof fn moves_keep_secrets(a: Game, b: Game, move: Move) {
   }
 }
 
+// A stroke finds no gap, so its side sees the same canvas after it in both games.
+pub proof fn strokes_keep_secrets(a: Game, b: Game, drawn: Stroke, gaps: [Pixel]) {
+  spec side = a.history.next_side()
+
+  require differ_only_in_secrets(a, b, a.history.next_side())
+
+  claim if a.after(:draw(drawn, gaps)) returns next_a
+      and b.after(:draw(drawn, gaps)) returns next_b {
+    identical(next_a.view(side), next_b.view(side))
+  }
+
+  if a.after(:draw(drawn, gaps)) returns next_a and b.after(:draw(drawn, gaps)) returns next_b {
+    prove differ_only_in_secrets(next_a, next_b, side)
+    views_keep_secrets(next_a, next_b, side)
+  }
+}
+
 // The same goes for two moves of the other side's that leave the same record.
 pub proof fn records_keep_secrets(
   a: Game,
