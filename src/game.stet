@@ -224,6 +224,9 @@ pub proof fn view_decides_legality(game: Game, move: Move) {
   canvas.looks_alike(game.canvas, game.history.next_side())
 }
 
+// Only proofs may look at this before the end.
+pub spec fn Game.real_canvas(self) -> Canvas { @canvas }
+
 // Returns the real canvas, once the game is over.
 pub fn Game.final_canvas(self) -> Canvas? {
   claim result == if @history.is_over() { some(@canvas) } else { none }

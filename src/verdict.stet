@@ -1,11 +1,33 @@
 // Judges whether a shape would hold, over every way that the computer's undiscovered gaps could
 // lie. `seen` is always the canvas as the player sees it.
-import ./canvas { Canvas, holds }
-import ./flood { flood }
-import ./grid { Mask, Pixel, pixel_count }
+import ./canvas { Canvas, holds, is_hidden_from }
+import ./flood { connected, flood }
+import ./game { Game }
+import ./grid { Mask, Pixel, pixel_count, share_edge }
+
+part proofs/verdict
 
 // The pixels are in reading order.
 pub type Verdict = safe | leaks(through: List<Pixel>) | at_risk(gap_count: Int, among: List<Pixel>)
+
+// The player would see `real` as `seen`, and the computer has kept to its limit on gaps.
+pub spec fn could_be(seen: Canvas, real: Canvas) -> Bool {
+  real.seen_by(:player) == seen and real.gaps_left(:computer) >= 0
+}
+
+pub spec fn always_holds(seen: Canvas, at: Pixel) -> Bool {
+  opaque
+  every real: Canvas {
+    if could_be(seen, real) { real.would_hold(at) }
+  }
+}
+
+pub spec fn never_holds(seen: Canvas, at: Pixel) -> Bool {
+  opaque
+  every real: Canvas {
+    if could_be(seen, real) { not real.would_hold(at) }
+  }
+}
 
 fn is_doubtful(seen: Canvas, pixel: Pixel) -> Bool {
   seen.ground[pixel] == :ink(:computer) and seen.may_be_gap(pixel)
@@ -13,9 +35,19 @@ fn is_doubtful(seen: Canvas, pixel: Pixel) -> Bool {
 
 // Returns `open` with the doubtful ink that shares an edge with `reached`.
 fn widened(seen: Canvas, open: Mask, reached: [Pixel]) -> Mask {
+  claim is_widened(seen, open, reached, result)
+
   var wider = open
-  for pixel in reached {
-    for neighbor in grid.neighbors(pixel) {
+  for done, pixel in reached {
+    invariant is_widened(seen, open, reached[..done], wider)
+
+    around = grid.neighbors(pixel)
+    for at, neighbor in around {
+      invariant is_widened(seen, open, reached[..done], wider)
+      invariant every i in 0..at {
+        if around[i] is some(wall) and is_doubtful(seen, wall) { wider[wall] }
+      }
+
       if neighbor is some(wall) and is_doubtful(seen, wall) { wider[wall] = true }
     }
   }
@@ -27,16 +59,36 @@ fn widened(seen: Canvas, open: Mask, reached: [Pixel]) -> Mask {
 // none if the computer hasn't enough. Each round takes the paint through one more doubtful pixel,
 // in every direction at once.
 fn fewest_gaps(seen: Canvas, known_open: Mask, shape: [Pixel]) -> Int? {
+  spec is_pour = seen.is_shape(shape) and identical(known_open, seen.open_pixels())
+  claim if is_pour and result is none { always_holds(seen, shape[0]) }
+  claim if is_pour and result is some(count) and count <= 0 { never_holds(seen, shape[0]) }
+
   blank = seen.blank_pixels()
   var open = known_open
   for gap_count in 0..seen.gaps_left(:computer) + 1 {
+    invariant if gap_count == 0 { identical(open, known_open) }
+    invariant every pixel: Pixel {
+      if known_open[pixel] { open[pixel] }
+    }
+
+    invariant if is_pour { leak_needs(seen, shape[0], open, gap_count) }
+
     reached = flood(open, shape[0])
-    if not holds(blank, shape, reached) { return gap_count }
+    if not holds(blank, shape, reached) {
+      proof if is_pour and gap_count == 0 { more_gaps_mend_no_leak(seen, shape) }
+      return gap_count
+    }
+
     wider = widened(seen, open, reached)
+    proof if is_pour {
+      leak_needs_another(seen, shape, open, reached, wider, gap_count)
+    }
+
     if wider == open { return none }
     open = wider
   }
 
+  proof hidden_gaps_are_few(seen, open)
   none
 }
 
@@ -54,10 +106,15 @@ fn weakest_pixels(seen: Canvas, shape: [Pixel], gap_count: Int) -> List<Pixel> {
 }
 
 pub fn is_safe(seen: Canvas, shape: [Pixel]) -> Bool {
+  claim if result and seen.is_shape(shape) { always_holds(seen, shape[0]) }
+
   fewest_gaps(seen, seen.open_pixels(), shape) is none
 }
 
 pub fn judge(seen: Canvas, shape: [Pixel]) -> Verdict {
+  claim if result is :safe and seen.is_shape(shape) { always_holds(seen, shape[0]) }
+  claim if result is :leaks(_) and seen.is_shape(shape) { never_holds(seen, shape[0]) }
+
   open = seen.open_pixels()
   gap_count = fewest_gaps(seen, open, shape) else return :safe
   if gap_count > 0 {
