@@ -339,6 +339,27 @@ proof fn is_one_region(canvas: Canvas, region: [Pixel]) {
   flood.same_reach(canvas.free_pixels(), canvas.blank_pixels(), region[0])
 }
 
+// It makes no difference where in a shape the paint is poured.
+pub proof fn pours_alike(canvas: Canvas, shape: [Pixel], at: Pixel) {
+  require canvas.is_shape(shape), shape.has(at)
+  claim canvas.can_pour(at) and canvas.size_at(at) == shape.size
+  claim every pixel: Pixel {
+    shape.has(pixel) == connected(canvas.blank_pixels(), at, pixel)
+  }
+
+  claim canvas.would_hold(at) == canvas.would_hold(shape[0])
+
+  open = canvas.open_pixels()
+  flood.same_from_anywhere(canvas.blank_pixels(), shape[0], at)
+  flood.spreads(open, shape[0])
+  flood.stays_within(
+    canvas.blank_pixels(),
+    shape[0],
+    wet => connected(open, shape[0], wet) and canvas.is_free(wet),
+  )
+  flood.same_from_anywhere(open, shape[0], at)
+}
+
 // Hiding the other side's gaps changes nothing that a move's legality depends on.
 pub proof fn looks_alike(canvas: Canvas, viewer: Side) {
   spec seen = canvas.seen_by(viewer)

@@ -1,14 +1,33 @@
 // Finds the solid strokes that would give the player a new safe shape.
 import ./canvas { Canvas }
 import ./flood { flood }
+import ./game { Game }
 import ./grid { Mask, Pixel, pixel_count }
 import ./stroke { Stroke }
-import ./verdict { is_safe }
+import ./verdict { always_holds, is_safe }
+
+part proofs/cuts
 
 const max_listed = 5
 
 // The stroke's ends and the shape's pixels are in reading order.
 pub data Cut { drawn: Stroke, shape: List<Pixel> }
+
+// There's room for the stroke, and then its shape can be poured, and holds wherever the gaps are.
+pub spec fn keeps_promise(seen: Canvas, cut: Cut) -> Bool {
+  opaque
+  seen.can_draw(cut.drawn, []) and every after: Canvas {
+    if has_solid_stroke(seen, cut.drawn, after) {
+      after.is_shape(cut.shape) and always_holds(after, cut.shape[0])
+    }
+  }
+}
+
+pub spec fn has_solid_stroke(seen: Canvas, drawn: Stroke, after: Canvas) -> Bool {
+  after.paint == seen.paint and every pixel: Pixel {
+    after.ground[pixel] == if drawn.pixels.has(pixel) { :ink(:player) } else { seen.ground[pixel] }
+  }
+}
 
 // Returns each stroke that there's room for, once.
 fn drawable_strokes(seen: Canvas) -> List<Stroke> {
@@ -24,6 +43,8 @@ fn drawable_strokes(seen: Canvas) -> List<Stroke> {
 }
 
 fn with_solid_stroke(seen: Canvas, drawn: Stroke) -> Canvas {
+  claim seen.can_draw(drawn, []) and has_solid_stroke(seen, drawn, result)
+
   var after = seen
   after.draw(:player, drawn, []) catch _ { panic("there's room for the stroke") }
   after
@@ -37,6 +58,8 @@ fn safe_pixels(seen: Canvas) -> Mask {
 // Returns every cut, best first. A stroke can make a shape safe without touching it, by covering
 // the pixels that it would leak to, so each stroke is tried against all of the shapes.
 fn ranked(seen: Canvas) -> List<Cut> {
+  claim every cut in result { keeps_promise(seen, cut) }
+
   is_safe_now = safe_pixels(seen)
   var found = List<Cut>()
   for drawn in drawable_strokes(seen) {
@@ -44,7 +67,9 @@ fn ranked(seen: Canvas) -> List<Cut> {
     for shape in after.shapes() {
       // A stroke never joins regions, so one pixel tells which region a shape came from.
       if not is_safe_now[shape[0]] and is_safe(after, shape) {
-        found.push(Cut { drawn, shape: shape.sorted() })
+        cut = Cut { drawn, shape: shape.sorted() }
+        proof safe_in_any_order(seen, after, shape, cut)
+        found.push(cut)
       }
     }
   }
@@ -55,6 +80,8 @@ fn ranked(seen: Canvas) -> List<Cut> {
 
 // Returns the best cut of each region that has one, best first.
 pub fn best_of_each_region(seen: Canvas) -> List<Cut> {
+  claim every cut in result { keeps_promise(seen, cut) }
+
   var best = List<Cut>(), has_cut: Mask = [false; pixel_count]
   for cut in ranked(seen) {
     if has_cut[cut.shape[0]] { continue }
@@ -68,6 +95,7 @@ pub fn best_of_each_region(seen: Canvas) -> List<Cut> {
 // Returns the best few cuts of the region at `at`, each with a different shape.
 pub fn best_of_region(seen: Canvas, at: Pixel) -> List<Cut> {
   require seen.is_free(at)
+  claim every cut in result { keeps_promise(seen, cut) }
 
   region = flood(seen.free_pixels(), at)
   var best = List<Cut>()

@@ -16,15 +16,7 @@ pub proof fn pour_bears_it_out(game: Game, shape: [Pixel], at: Pixel) {
   real = game.real_canvas()
   canvas.looks_alike(real, :player)
   prove could_be(seen, real)
-  flood.same_from_anywhere(real.blank_pixels(), shape[0], at)
-  flood.spreads(real.open_pixels(), shape[0])
-  flood.stays_within(
-    real.blank_pixels(),
-    shape[0],
-    wet => connected(real.open_pixels(), shape[0], wet) and real.is_free(wet),
-  )
-  flood.same_from_anywhere(real.open_pixels(), shape[0], at)
-  prove real.would_hold(at) == real.would_hold(shape[0])
+  canvas.pours_alike(real, shape, at)
 }
 
 // `wider` has all of `open`, and the doubtful ink beside `reached`.
