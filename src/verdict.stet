@@ -39,8 +39,6 @@ fn widened(seen: Canvas, open: Mask, reached: [Pixel]) -> Mask {
 
   var wider = open
   for done, pixel in reached {
-    invariant is_widened(seen, open, reached[..done], wider)
-
     around = grid.neighbors(pixel)
     for at, neighbor in around {
       invariant is_widened(seen, open, reached[..done], wider)
@@ -67,10 +65,8 @@ fn fewest_gaps(seen: Canvas, known_open: Mask, shape: [Pixel]) -> Int? {
   var open = known_open
   for gap_count in 0..seen.gaps_left(:computer) + 1 {
     invariant if gap_count == 0 { identical(open, known_open) }
-    invariant every pixel: Pixel {
-      if known_open[pixel] { open[pixel] }
-    }
 
+    // Each round that holds shows that a leak would take one more hidden gap.
     invariant if is_pour { leak_needs(seen, shape[0], open, gap_count) }
 
     reached = flood(open, shape[0])

@@ -24,10 +24,7 @@ proof fn safe_in_any_order(seen: Canvas, after: Canvas, shape: [Pixel], cut: Cut
     every pixel: Pixel { cut.shape.has(pixel) == shape.has(pixel) }
   claim keeps_promise(seen, cut)
 
-  prove shape.has(cut.shape[0])
-
   canvas.pours_alike(after, shape, cut.shape[0])
-  prove after.is_shape(cut.shape)
   prove every real: Canvas {
     if verdict.could_be(after, real) { real.would_hold(cut.shape[0]) }
   } by {
@@ -35,7 +32,6 @@ proof fn safe_in_any_order(seen: Canvas, after: Canvas, shape: [Pixel], cut: Cut
     canvas.pours_alike(real, shape, cut.shape[0])
   }
 
-  prove always_holds(after, cut.shape[0])
   prove every other: Canvas {
     if has_solid_stroke(seen, cut.drawn, other) { identical(other, after) }
   }

@@ -64,7 +64,6 @@ pub proof fn strokes_keep_secrets(a: Game, b: Game, drawn: Stroke, gaps: [Pixel]
 
   if a.after(:draw(drawn, gaps)) returns next_a and b.after(:draw(drawn, gaps)) returns next_b {
     prove differ_only_in_secrets(next_a, next_b, side)
-    views_keep_secrets(next_a, next_b, side)
   }
 }
 

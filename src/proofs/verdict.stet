@@ -68,7 +68,6 @@ proof fn leak_needs_another(
       if wider[pixel] and is_hidden_from(real, pixel, :player) { open[pixel] }
     } {
       flood.stays_within(real.open_pixels(), shape[0], wet => connected(open, shape[0], wet))
-      prove real.would_hold(shape[0])
     } else {
       prove hidden_count(real, wider) > hidden_count(real, open)
     }
