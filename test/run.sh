@@ -21,3 +21,11 @@ cmp first second
 { head -c 10000000 /dev/zero | tr '\0' x; printf '\ndraw a5 e1\n'; } | "$PROGRAM" --seed 1 > out
 grep -q '^The commands are' out
 grep -q '^You draw a5 to e1\.$' out
+
+# Planning stays quick on a crowded canvas, which was the slowest of 150 random games. These 300
+# plans take about 4 seconds.
+printf 'draw %s\n' 'k13 o9' 's3 u1 gap s3' 'v1 z5 gap v1' 'c13 g9' > moves
+{ cat moves; yes "$(printf 'cuts\ncheck\ntry z13 z13')" | head -n 300; } > plans
+timeout 30 "$PROGRAM" --seed 143 < plans > planned
+test "$(grep -c '^If you draw z13:$' planned)" -eq 100
+test "$(grep -c '^draw .* for [0-9]*\.$' planned)" -eq 1000
