@@ -21,7 +21,7 @@ None.
 - The canvas is 26 by 13. Its six panels vary with the seed, and their frame has no gaps.
 - A stroke may be one pixel. It can't cover another stroke, a gap, the frame or paint, so a gap can't be patched, only fenced off.
 - A gap is discovered when paint reaches it. Paint that fills a gap and gets no further still holds, and the gap's pixel scores nothing.
-- Your own gaps leak your own paint, and you aren't warned. Scores can be negative, and equal scores are a tie.
+- Your own gaps leak your own paint, and `pour` doesn't warn you. Scores can be negative, and equal scores are a tie.
 - With no strokes left and nothing to pour, you pass automatically.
 - After a pour that it wasn't sure of, the computer says what chance it gave it, which is at most 99%. It's sure of a shape that would hold even if every pixel that might be a hidden gap of yours were one. In deciding whether and what to say, it counts as ink any gap of its own that was hidden before the pour, or it would give them away.
 - The computer passes when no stroke or pour looks worth it, even if it's behind. It takes a long shot only after your pass.
@@ -29,7 +29,7 @@ None.
 - A new game's seed is below a million, so that it's easy to type again. It needn't withstand a cheat.
 - The end of the input resigns, as `quit` does. Resigning loses whatever the score, and still shows the final picture.
 - Commands ignore case, and an empty line is `look`.
-- A verdict allows for five gaps of the computer's, less those found, anywhere in its ink that shares no edge with paint. It takes no account of the computer's habits. Seeping without leaking is holding.
+- A verdict takes no account of the computer's habits in placing its gaps.
 - A shape or region is named by its first pixel. Verdicts, lists of pixels and a cut's two ends go in reading order: by row, then by column.
 - `try` is refused as `draw` is, and `check b2` as `pour b2` is. With no strokes left `cuts` is refused as `draw` is, and otherwise `cuts b2` is refused if b2 is inked, frame or painted.
 - Cuts go by larger shape, then shorter stroke, then first end, then second end, then the shape's first pixel. Of those whose shapes have the very same pixels, only the first is kept. A cut belongs to the region that its shape lies in, wherever its stroke is.

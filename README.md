@@ -40,6 +40,43 @@ Do you `pour a8` for 18? If you don't and it's solid, the computer will. And eac
 
 The final picture shows every fill and every gap, found or not. On a terminal it's in color, unless NO_COLOR is set.
 
+## Planning a move
+These three use no turn, and go only by what you can see.
+
+| Line | What it does |
+|-|-|
+| `check`, `check b2` | Gives the verdict of every shape, or of the one that holds b2. |
+| `try a5 e1 gap c3` | Takes the same words as `draw`, and shows the picture as it would be. Then it gives every shape's verdict, and names each region beside the stroke that's too large to pour. |
+| `cuts`, `cuts b2` | Suggests solid strokes that would make a new safe shape: the best for each region, or the best five for b2's. Larger shapes come first, and then shorter strokes. |
+
+A verdict allows for every way that the computer's undiscovered gaps could lie. It has at most five, less those found, and its ink that shares an edge with paint is solid.
+- **Safe:** the shape holds however they lie. Seeping into a gap without leaking is holding.
+- **Leaks:** it leaks even if there are none. The verdict lists each gap of yours that the paint would reach.
+- **At risk:** it depends. The verdict gives the fewest gaps that would make it leak, and every pixel that could be one of those.
+
+In the position above:
+
+    Your move:
+    check
+    a1 for 10: leaks through c3.
+    a8 for 18: at risk from 1 gap, among d8, d9, d10, d11, d12, d13.
+    Your move:
+    cuts a8
+    draw e8 e13: a8 for 18.
+    draw c8 c13: a8 for 12.
+    draw b8 b13: a8 for 6.
+    draw c8 a10: a8 for 3.
+    draw a11 c13: a12 for 3.
+    Your move:
+    try e8 e13
+    If you draw e8 to e13:
+    (the picture)
+    a1 for 10: leaks through c3.
+    a8 for 18: safe.
+    f8 for 24: too large.
+
+The computer moves after you draw, so it may pour a safe shape before you can.
+
 ## What's proved
 **Moves**
 - A move is accepted exactly when the rules allow it: the game isn't over, a stroke is on dry blank pixels and within its side's strokes and gaps, and a pour is in a dry region of up to 20 pixels. A refused move or a mistyped line changes nothing.
@@ -48,6 +85,11 @@ The final picture shows every fill and every gap, found or not. On a terminal it
 - A pour holds exactly when it reaches no blank pixel outside its shape. It then wins the shape's size, and otherwise loses it. Nothing else changes the score.
 - The shapes on offer are exactly the regions that can be poured, and you pass automatically just when you have no stroke left and no pour.
 - The sides take turns until one resigns or both pass. Resigning loses, and otherwise the higher score wins.
+
+**Planning**
+- If you pour at once, anywhere in the shape, one that's judged safe wins its size, and one that's judged to leak loses it.
+- While you have a stroke left, each cut that's found is accepted by the referee. Its shape is then there, with just those pixels, and would hold.
+- `check`, `try` and `cuts` leave the game exactly as it was, and the computer's move depends only on the game and its seed. Like any other line, they tell you nothing of its undiscovered gaps.
 
 **Secrets**
 - Changing your undiscovered gaps changes neither the computer's move nor the chance that it states. Its seed is the same on every turn, so that can't tell it either.
@@ -69,6 +111,7 @@ The proofs are about calls that return. They don't show that the program never p
 ## What's only tested
 - The ending in color, the wording of its lines, the score and winner that it prints, and that its lists name no gap that isn't there. Its whole text, apart from the picture's labels and key, is compared with a plain model's over random games, as are the scores and which moves are accepted.
 - Reading commands, the names of pixels, the panels, and how the position, the shapes and each move are put into words and pictures during a game.
+- The rest of planning: that every safe or leaking shape is called so, the gaps and pixels that a verdict lists, that no cut is missed, their order, what `try` shows, and putting it all into words. The replies are compared with a plain model's, which pours into one set of gaps after another, over random games in one small panel.
 - How the computer plays: its estimates, that avoiding a shape raises its suspicion, that it takes a shape that it's sure of, and that it beats players with fixed habits.
 
 No rule of the game rests on a check at run time, apart from the referee's own refusals.
@@ -79,5 +122,6 @@ No rule of the game rests on a check at run time, apart from the referee's own r
 | grid, flood, stroke | Pixels, where paint goes, and straight lines |
 | canvas, history, game, limits, refusal | The rules, and each side's view |
 | suspicion, sketch, computer | The computer's guesses, its strokes and its turn |
+| verdict, cuts, advice | Whether a shape is safe, the strokes that would make one, and the replies to `check`, `try` and `cuts` |
 | command, dialogue, picture, report, main | Reading, each turn's text, and printing |
-| proofs/ | That no turn gives away the computer's gaps |
+| proofs/ | That no turn gives away the computer's gaps, and that verdicts and cuts are borne out |
