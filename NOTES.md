@@ -14,8 +14,9 @@ None.
 8. A legal move is accepted, and the shapes on offer are exactly those that can be poured.
 9. If I pass while the computer is ahead, it passes too, and wins.
 10. If I pour at once, a shape called safe never leaks, and one said to leak never holds. A stroke that I draw makes just the shapes that `try` or `cuts` promised.
-11. `check`, `try` and `cuts` tell me nothing about the computer's undiscovered gaps.
+11. `check`, `try`, `cuts` and `moves` tell me nothing about the computer's undiscovered gaps.
 12. The game goes exactly as if I hadn't typed them, the computer's replies included.
+13. `moves` lists every move that has been made once, in order, and the points in the list add up to each side's score.
 
 ## Other rules that a player would notice
 - The canvas is 26 by 13. Its six panels vary with the seed, and their frame has no gaps.
@@ -33,3 +34,5 @@ None.
 - A shape or region is named by its first pixel. Verdicts, lists of pixels and a cut's two ends go in reading order: by row, then by column.
 - `try` is refused as `draw` is, and `check b2` as `pour b2` is. With no strokes left `cuts` is refused as `draw` is, and otherwise `cuts b2` is refused if b2 is inked, frame or painted.
 - Cuts go by larger shape, then shorter stroke, then first end, then second end, then the shape's first pixel. Of those whose shapes have the very same pixels, only the first is kept. A cut belongs to the region that its shape lies in, wherever its stroke is.
+- In `moves`, a stroke names the gaps that the picture shows now: all of yours, and those of the computer's that paint has found (rule 3). So its line can gain a gap later. Gaps go in reading order, each once.
+- `moves` leaves out the chance that the computer gave a pour, and the reason for a pass that was made for you. With more words after it, it's an unknown command.
