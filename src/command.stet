@@ -8,13 +8,14 @@ pub type Command =
   | preview(Stroke, gaps: List<Pixel>)
   | check(Pixel?)
   | cuts(Pixel?)
+  | moves
   | look
   | help
 
 pub type Typo = unknown_command | bad_draw | bad_pour | bad_try | bad_check | bad_cuts | bad_pixel
 
 pub table Typo.message(self) -> Str {
-  :unknown_command => "The commands are draw, pour, pass, try, check, cuts, look, help and quit."
+  :unknown_command => "The commands are draw, pour, pass, try, check, cuts, moves, look, help and quit."
   :bad_draw        => "Name both ends, as in: draw a5 e1. To leave a gap: draw a5 e1 gap c3"
   :bad_pour        => "Name one pixel of a shape, as in: pour a1"
   :bad_try         => "Name both ends, as in: try a5 e1. To leave a gap: try a5 e1 gap c3"
@@ -58,6 +59,7 @@ pub fn parse(line: Str) -> Command {
     ["cuts"] => :cuts(none)
     ["cuts", at] => :cuts(pixel_named(at))
     ["cuts", ..] => fail Typo.bad_cuts
+    ["moves"] => :moves
     ["quit"] => :play(:resign)
     [] | ["look"] => :look
     ["help" | "?"] => :help

@@ -38,6 +38,11 @@ test "check takes one pixel or none" {
   expect parse("check 1a") fails Typo.bad_pixel
 }
 
+test "moves takes no more words" {
+  expect parse(each("moves", " MOVES ")) == :moves
+  expect parse(each("moves 3", "moves a1", "move")) fails Typo.unknown_command
+}
+
 test "no text makes it panic" (start: Text, from: Text, to: Text) {
   _ = parse("{each("", "draw ", "pour ", "try ", "check ", "cuts ")}{start} {from} {to}") catch _ {
     return

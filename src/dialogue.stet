@@ -64,6 +64,7 @@ pub fn answer(edit game: Game, line: Str, has_color: Bool) -> Text {
         advice.preview(game.after(:draw(drawn, gaps)).view(:player).canvas, drawn, has_color)
       :check(at) => advice.check(game.view(:player).canvas, at)
       :cuts(at) => advice.suggest_cuts(game.view(:player), at)
+      :moves => report.moves(game.view(:player)).join("\n")
       :look => position(game, has_color)
       :help => report.help()
     }

@@ -37,7 +37,7 @@ test "a mistake is explained, and costs nothing" with scenarios {
     mistakes = "paint\npour m3\npour j1\ndraw a1 a7\ndraw h1 k1\ndraw a1 a6 gap a1 a2 a3 a4 a5 a6\n"
     output = transcript(concat([mistakes, [0xff], "\nlook\nhelp\ndraw a5 e1\n"]))
     for answer in [
-      "The commands are draw, pour, pass, try, check, cuts, look, help and quit.",
+      "The commands are draw, pour, pass, try, check, cuts, moves, look, help and quit.",
       "The region at m3 has 48 pixels. Cut it down to 20 or fewer first.",
       "j1 isn't blank.",
       "That's 7 pixels, and a stroke has at most 6.",

@@ -259,7 +259,7 @@ test "a mistaken plan is refused as its move would be" with scenarios {
     > cuts j1
     j1 isn't blank.
     > hint
-    The commands are draw, pour, pass, try, check, cuts, look, help and quit.
+    The commands are draw, pour, pass, try, check, cuts, moves, look, help and quit.
     """)
 }
 
@@ -395,12 +395,13 @@ test "one stroke may cut two regions, and only check works without strokes" with
     """)
 }
 
-test "the help shows the three commands" with scenarios {
+test "the help shows the commands that use no turn" with scenarios {
   scenarios.run(main.main, autostart: false, () => {
     expect replies(1, ["help"])[0].lines()[10..] == [
       "  try a5 e1 gap c3    see a stroke before you draw it",
       "  check, check a1     which shapes are safe to pour",
       "  cuts, cuts a1       strokes that make a safe shape",
+      "  moves               the game so far",
       "  look, help, quit",
     ]
   })

@@ -21,6 +21,7 @@ pub fn help() -> Text {
       try a5 e1 gap c3    see a stroke before you draw it
       check, check a1     which shapes are safe to pour
       cuts, cuts a1       strokes that make a safe shape
+      moves               the game so far
       look, help, quit
     """
 }
@@ -62,6 +63,22 @@ pub fn narrate(turn: Turn, canvas: Canvas) -> Text {
     :passed => if is_player { "You pass." } else { "The computer passes." }
     :resigned => if is_player { "You resign." } else { "The computer resigns." }
   }
+}
+
+// Tells of a turn again. A stroke also names those of its gaps that `seen` shows.
+fn recap(turn: Turn, seen: Canvas) -> Text {
+  told = narrate(turn, seen)
+  :drew(drawn) = turn.event else return told
+  gaps = drawn.pixels.filter(pixel => seen.ground[pixel] is :gap(_))
+  if gaps.is_empty() { return told }
+  "{told.trim_suffix(".")}, with {if gaps.size == 1 { "a gap" } else { "gaps" }} at {listed(gaps)}."
+}
+
+// Lists the game so far, oldest move first.
+pub fn moves(view: View) -> List<Text> {
+  turns = view.history.turns
+  if turns.is_empty() { return ["No moves yet."] }
+  List.filled_by(turns.size, at => "{at + 1}. {recap(turns[at], view.canvas)}")
 }
 
 // Tells how the computer judged a risky pour, once it has been made.

@@ -18,6 +18,25 @@ test "a pour is told with its points, and any gaps that it found" {
     == "You pour at a1. It seeps into b2, but holds: +3."
 }
 
+fn moves_after(played: [Move]) -> List<Text> { moves(game_after(played).view(:player)) }
+
+test "the moves are numbered, and a stroke names its gaps in reading order" {
+  expect moves_after([]) == ["No moves yet."]
+  expect moves_after([draw("a5 e1", "a5 c3 a5"), :pass, draw("z13 z13", "z13"), pour("a1")]) == [
+    "1. You draw a5 to e1, with gaps at c3, a5.",
+    "2. The computer passes.",
+    "3. You draw z13, with a gap at z13.",
+    "4. The computer pours at a1. It LEAKS through c3, a5, z13, over 322 more pixels: -10.",
+  ]
+}
+
+test "the moves name just those of the computer's gaps that paint has found" {
+  played: List<Move> = [draw("b1 b2"), draw("a3 f3", "a3 f3"), draw("a4 b4")]
+  expect moves_after(played)[1] == "2. The computer draws a3 to f3."
+  expect moves_after(played + [pour("a1")])[1]
+    == "2. The computer draws a3 to f3, with a gap at a3."
+}
+
 test "the position gives the score, the supplies and the shapes" {
   view = game_after([draw("a5 e1", "c3"), draw("z3 x1", "y2"), pour("a1"), :pass]).view(:player)
   expect position(view, has_color: false).lines()[15..] == [
