@@ -1,31 +1,7 @@
 // Sessions in which the player plans moves, played through the real main.
-import server/scenarios { run_command }
+import server/scenarios
 import ./main
-
-// Returns what's printed after each prompt.
-fn replies(seed: Int, typed: [Str]) -> List<Text> {
-  result = run_command("--seed {seed}", input: "{typed.join("\n")}\n")
-  expect result.exit_code == 0 and result.stderr == ""
-  result.stdout.split_text("Your move:\n").list()[1..].map(reply => copy reply)
-}
-
-// `session` has each typed line after "> ", and then its reply without the picture or the score.
-fn expect_session(seed: Int, session: Str) {
-  typed = session.lines().filter_map(line => line.strip_prefix("> "))
-  scenarios.run(main.main, autostart: false, () => {
-    var heard = List<Text>()
-    for at, reply in replies(seed, typed)[..typed.size] {
-      heard.push("> {typed[at]}")
-      for line in reply.lines() {
-        if line != "" and line[0].is_letter() and not line.starts_with("Score:") {
-          heard.push(line)
-        }
-      }
-    }
-
-    expect heard.join("\n") == session
-  })
-}
+import ./sessions { expect_session, replies }
 
 test "the computer's walls are safe once its five gaps are found" with scenarios {
   expect_session(168, """
