@@ -52,13 +52,14 @@ fn corner_stroke(edit rng: random.Rng) -> Stroke {
 fn any_line(edit rng: random.Rng) -> Text {
   first = name_of(corner_pixel(edit rng))
   second = name_of(corner_pixel(edit rng))
-  match rng.below(14) {
+  match rng.below(15) {
     0..=3 => "draw {first} {second}"
     4..=6 => "draw {first} {second} gap {first}"
     7 => "draw {first} {second} gap {name_of(corner_pixel(edit rng))}"
     8..=10 => "pour {first}"
     11 => "try {first} {second} gap {first}"
     12 => if rng.chance(0.5) { "check" } else { "check {first}" }
+    13 => "moves"
     else => rng.choice(["look", "help", "pour", "paint {first}"]) else panic("there are choices")
   }
 }
@@ -110,6 +111,51 @@ test "two games read the same wherever the computer's gaps are, until paint find
 
     if wet[0] != wet[1] { return }
     expect screens[0] == screens[1]
+  }
+}
+
+// Returns the lines of `text` that tell of a move.
+fn moves_told(text: Str) -> List<Text> {
+  openings = ["You draw ", "You pour ", "You pass.", "The computer "]
+  text.lines()
+    .filter(line => openings.any(opening => line.starts_with(opening)))
+    .map(line => copy line)
+}
+
+// Adds up the points that end those lines which have `opening`, as "-5." does.
+fn points_listed(lines: [Str], opening: Str) -> Int {
+  lines.filter(line => line.contains(opening)).sum(line => {
+    last_word = line.cut_last(' ').1 else panic("a line has several words")
+    last_word.trim_suffix(".").to_int() else panic("a pour ends in its points")
+  })
+}
+
+test "all through a game, the list repeats what was told, and its points make the scores" {
+  seed = u64(each(0..12))
+  var rng = random.new(seed), told = List<Text>()
+  var game = Game(Canvas.with_panels(edit rng))
+  while not game.history.is_over() {
+    if game.is_turn_of(:computer) {
+      told.append(moves_told(computer_turn(edit game, seed)))
+      continue
+    }
+
+    told.append(moves_told(open_player_turn(edit game, has_color: false)))
+    if not game.is_turn_of(:player) { continue }
+
+    reply = answer(edit game, "moves", has_color: false)
+    lines = reply.lines()
+    expect lines.size == max(told.size, 1)
+    for at, words in told {
+      without_gaps = lines[at].cut_text(", with ").0
+      expect without_gaps.trim_suffix(".") == "{at + 1}. {words.trim_suffix(".")}"
+    }
+
+    expect points_listed(lines, "You pour") == game.history.score(:player)
+    expect points_listed(lines, "The computer pours") == game.history.score(:computer)
+
+    line = if rng.chance(0.02) { "pass" } else { any_line(edit rng) }
+    told.append(moves_told(answer(edit game, line, has_color: false)))
   }
 }
 

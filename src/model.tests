@@ -1,9 +1,14 @@
-// Compares the referee and the ending with a plain model of the rules, over random games.
+// Compares the referee, the list of moves and the ending with a plain model of the rules, over
+// random games.
 import random
 import ./canvas { Canvas }
 import ./dialogue
 import ./game { Game, Move }
+import ./report
 import ./stroke { Stroke }
+
+// `words` has no full stop, and `gaps` are all of a stroke's, found or not.
+data Made { side: Int, words: Text, gaps: List<(Int, Int)> = [] }
 
 // Each cell is a pixel's two characters in the final picture. A side is 0 or 1.
 type Model {
@@ -13,6 +18,7 @@ type Model {
   gaps: [Int; 2] = [5, 5],
   found_gaps: List<(Int, Int)> = [],
   told_pours: List<Text> = [],
+  made: List<Made> = [],
 }
 
 fn name(place: (Int, Int)) -> Text {
@@ -45,6 +51,13 @@ fn Model.draw(edit self, side: Int, line: [(Int, Int)], gaps: [(Int, Int)]) -> B
   @gaps[side] -= gaps.size
   for place in line { @cells[place] = ["XX", "OO"][side] }
   for place in gaps { @cells[place] = ["><", "()"][side] }
+  ends = if line.size == 1 {
+    name(line[0])
+  } else {
+    "{name(line[0])} to {name(line[line.size - 1])}"
+  }
+
+  @made.push(Made { side, words: "{["You draw", "The computer draws"][side]} {ends}", gaps })
   true
 }
 
@@ -69,9 +82,32 @@ fn Model.pour(edit self, side: Int, start: (Int, Int)) -> Bool {
     "It seeps into {through}, but holds: +{size}."
   }
 
-  @told_pours.push("{["You pour", "The computer pours"][side]} at {name(start)}. {outcome}")
+  told = "{["You pour", "The computer pours"][side]} at {name(start)}. {outcome}"
+  @told_pours.push(told)
+  @made.push(Made { side, words: told[..told.size - 1] })
   @found_gaps.extend(gaps)
   true
+}
+
+fn Model.pass(edit self, side: Int) {
+  @made.push(Made { side, words: ["You pass", "The computer passes"][side] })
+}
+
+fn Model.move_list(self) -> List<Text> {
+  if @made.is_empty() { return ["No moves yet."] }
+  var lines = List<Text>()
+  for made in @made {
+    known = made.gaps.filter(gap => made.side == 0 or @found_gaps.has(gap))
+    rest = match in_reading_order(known).map(name) {
+      [] => "."
+      [only] => ", with a gap at {only}."
+      several => ", with gaps at {several.join(", ")}."
+    }
+
+    lines.push("{lines.size + 1}. {made.words}{rest}")
+  }
+
+  lines
 }
 
 fn Model.gap_list(self, cell: Str) -> Text {
@@ -139,6 +175,7 @@ test "random games match the model" (seed: u32) {
       })
 
     expect [game.history.score(:player), game.history.score(:computer)] == model.scores
+    expect report.moves(game.view(:player)) == model.move_list()
     if is_allowed { side = 1 - side }
   }
 
@@ -147,7 +184,12 @@ test "random games match the model" (seed: u32) {
     expect on_offer.has(place) == (cell == " ." and model.spread(place, [" ."]).size <= 20)
   }
 
-  for _ in 0..2 { _ = game.play(:pass) }
+  for passer in [side, 1 - side] {
+    _ = game.play(:pass)
+    model.pass(passer)
+  }
+
+  expect report.moves(game.view(:player)) == model.move_list()
   ending = dialogue.ending(game, has_color: false) else panic("it's over")
   lines = ending.lines()
   expect lines[..2] == ["", "THE FINAL PICTURE"]
