@@ -57,6 +57,10 @@ pub fn answer(edit game: Game, line: Str, has_color: Bool) -> Text {
     (old game).after(move) returns next and game == next
   }
 
+  claim if command.parse(line) returns :moves {
+    result == report.moves(game.view(:player)).join("\n")
+  }
+
   {
     match command.parse(line) {
       :play(move) => play_and_tell(edit game, move)

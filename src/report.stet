@@ -67,6 +67,15 @@ pub fn narrate(turn: Turn, canvas: Canvas) -> Text {
 
 // Tells of a turn again. A stroke also names those of its gaps that `seen` shows.
 fn recap(turn: Turn, seen: Canvas) -> Text {
+  claim if turn.event is not :drew(_) { result == narrate(turn, seen) }
+
+  // A pour's line ends in the points that the score counts for it.
+  claim if turn.event is :poured(pour) {
+    result.ends_with(
+      if pour.held { ": +{turn.event.points()}." } else { ": -{-turn.event.points()}." }
+    )
+  }
+
   told = narrate(turn, seen)
   :drew(drawn) = turn.event else return told
   gaps = drawn.pixels.filter(pixel => seen.ground[pixel] is :gap(_))
@@ -76,6 +85,11 @@ fn recap(turn: Turn, seen: Canvas) -> Text {
 
 // Lists the game so far, oldest move first.
 pub fn moves(view: View) -> List<Text> {
+  claim result.size == max(view.history.turns.size, 1)
+  claim every at, turn in view.history.turns {
+    result[at] == "{at + 1}. {recap(turn, view.canvas)}"
+  }
+
   turns = view.history.turns
   if turns.is_empty() { return ["No moves yet."] }
   List.filled_by(turns.size, at => "{at + 1}. {recap(turns[at], view.canvas)}")
