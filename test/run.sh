@@ -29,3 +29,12 @@ printf 'draw %s\n' 'k13 o9' 's3 u1 gap s3' 'v1 z5 gap v1' 'c13 g9' > moves
 timeout 30 "$PROGRAM" --seed 143 < plans > planned
 test "$(grep -c '^If you draw z13:$' planned)" -eq 100
 test "$(grep -c '^draw .* for [0-9]*\.$' planned)" -eq 1000
+
+# The moves are listed after each attempt to pour, all through a game of over 50 moves.
+printf 'draw %s\n' 'a1 f6' 'a3 d6' 'c1 g5' 'k1 p6' 'k3 n6' 'm1 q5' 't1 y6' 't3 w6' 'v1 z5' \
+  'b1 g6' 'l1 q6' 'u1 z6' > long
+for row in $(seq 13) $(seq 13) $(seq 13); do
+  printf "pour %s$row\nmoves\n" a b c d e f g h i j k l m n o p q r s t u v w x y z
+done >> long
+timeout 30 "$PROGRAM" --seed 56 < long > listed
+grep -q '^54\. The computer ' listed
