@@ -15,6 +15,7 @@ You move first. On each turn, type one of these:
 | `draw a5 e1 gap c3` | Draws the same stroke with c3 left out, though it looks solid to the other side. Each side has 5 gaps, and may put several in one stroke. |
 | `pour a1` | Pours into the *shape* at a1. A shape is a region of up to 20 pixels that looks closed, whoever drew it. |
 | `pass` | Two passes in a row end the game, and the higher score wins. |
+| `moves` | Lists the game so far, and uses no turn. |
 | `look`, `help`, `quit` | Show the canvas, show the rules, or resign. |
 
 Paint flows up, down, left and right, through blank pixels and gaps. If it stays in its shape, you win a point for each of the shape's pixels. If it leaks into a neighbor you lose as many, and everything that it spills on is out of play.
@@ -77,6 +78,18 @@ In the position above:
 
 The computer moves after you draw, so it may pour a safe shape before you can.
 
+## The moves so far
+`moves` lists both sides' moves, oldest first, in the words that the game used for them. A stroke's line also names the gaps that you can see: all of yours, and those of the computer's that paint has found. With `--seed 13`, after `draw k1 k5 gap k1` and `pour l1`:
+
+    Your move:
+    moves
+    1. You draw k1 to k5, with a gap at k1.
+    2. The computer draws m1 to m5, with a gap at m1.
+    3. You pour at l1. It LEAKS through k1, m1, over 30 more pixels: -5.
+    4. The computer draws c9 to g13.
+
+Before that pour, line 2 named no gap. So a stroke of the computer's that's listed without one may still have one.
+
 ## What's proved
 **Moves**
 - A move is accepted exactly when the rules allow it: the game isn't over, a stroke is on dry blank pixels and within its side's strokes and gaps, and a pour is in a dry region of up to 20 pixels. A refused move or a mistyped line changes nothing.
@@ -90,6 +103,10 @@ The computer moves after you draw, so it may pour a safe shape before you can.
 - If you pour at once, anywhere in the shape, one that's judged safe wins its size, and one that's judged to leak loses it.
 - While you have a stroke left, each cut that's found is accepted by the referee. Its shape is then there, with just those pixels, and would hold.
 - `check`, `try` and `cuts` leave the game exactly as it was, and the computer's move depends only on the game and its seed. Like any other line, they tell you nothing of its undiscovered gaps.
+
+**The list of moves**
+- Once a move has been made, `moves` gives one numbered line for each, in order, and no others. A pour's line ends in just the points that the score counts for it.
+- It leaves the game exactly as it was, and tells you nothing of the computer's undiscovered gaps.
 
 **Secrets**
 - Changing your undiscovered gaps changes neither the computer's move nor the chance that it states. Its seed is the same on every turn, so that can't tell it either.
@@ -112,6 +129,7 @@ The proofs are about calls that return. They don't show that the program never p
 - The ending in color, the wording of its lines, the score and winner that it prints, and that its lists name no gap that isn't there. Its whole text, apart from the picture's labels and key, is compared with a plain model's over random games, as are the scores and which moves are accepted.
 - Reading commands, the names of pixels, the panels, and how the position, the shapes and each move are put into words and pictures during a game.
 - The rest of planning: that every safe or leaking shape is called so, the gaps and pixels that a verdict lists, that no cut is missed, their order, what `try` shows, and putting it all into words. The replies are compared with a plain model's, which pours into one set of gaps after another, over random games in one small panel.
+- The rest of `moves`: which gaps a stroke's line names, and that each line has the words that were used at the time. The list is compared with a plain model's over random games, and with what was said in whole games against the computer, where its points are also added up.
 - How the computer plays: its estimates, that avoiding a shape raises its suspicion, that it takes a shape that it's sure of, and that it beats players with fixed habits.
 
 No rule of the game rests on a check at run time, apart from the referee's own refusals.
