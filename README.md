@@ -76,7 +76,7 @@ In the position above:
     a8 for 18: safe.
     f8 for 24: too large.
 
-The computer moves after you draw, so it may pour a safe shape before you can.
+The computer moves after you draw. It may pour a safe shape before you can, or draw in it so that it's no longer safe. So `check` again before you pour.
 
 ## The moves so far
 `moves` lists both sides' moves, oldest first, in the words that the game used for them. A stroke's line also names the gaps that you can see: all of yours, and those of the computer's that paint has found. With `--seed 13`, after `draw k1 k5 gap k1` and `pour l1`:
@@ -91,8 +91,11 @@ The computer moves after you draw, so it may pour a safe shape before you can.
 Before that pour, line 2 named no gap. So a stroke of the computer's that's listed without one may still have one.
 
 ## What's proved
+The proofs cover what the game decides. Reading what you type, and putting a decision into words and pictures, are only tested, except where a line below says otherwise. Nor do the proofs show that the program never crashes or hangs.
+
 **Moves**
-- A move is accepted exactly when the rules allow it: the game isn't over, a stroke is on dry blank pixels and within its side's strokes and gaps, and a pour is in a dry region of up to 20 pixels. A refused move or a mistyped line changes nothing.
+- Until the game is over, a move is accepted exactly when the rules allow it. A stroke needs up to 6 dry blank pixels, with its gaps among them, and its side must have that stroke and those gaps left. A pour needs a dry region of up to 20 pixels.
+- A refused move or a mistyped line changes nothing.
 - A stroke runs straight from one end to the other, and has just the gaps that were asked for. Nothing else puts ink or a gap anywhere, and no gap moves or closes.
 - A pour paints exactly the pixels that open edges connect to it. Paint is never painted or drawn over.
 - A pour holds exactly when it reaches no blank pixel outside its shape. It then wins the shape's size, and otherwise loses it. Nothing else changes the score.
@@ -100,39 +103,36 @@ Before that pour, line 2 named no gap. So a stroke of the computer's that's list
 - The sides take turns until one resigns or both pass. Resigning loses, and otherwise the higher score wins.
 
 **Planning**
-- If you pour at once, anywhere in the shape, one that's judged safe wins its size, and one that's judged to leak loses it.
-- While you have a stroke left, each cut that's found is accepted by the referee. Its shape is then there, with just those pixels, and would hold.
-- `check`, `try` and `cuts` leave the game exactly as it was, and the computer's move depends only on the game and its seed. Like any other line, they tell you nothing of its undiscovered gaps.
+- If you pour at once, anywhere in the shape, one that's judged safe wins its size, and one that's judged to leak loses it. That `check` and `try` judge the right shapes, on the right canvas, is only tested.
+- Drawing a cut makes just the promised shape, and it would hold. That lasts only until the computer's reply. Whether the stroke fits is checked on every call, so `cuts` would crash rather than suggest one that doesn't.
+- `check`, `try` and `cuts` change neither the game nor the computer's replies, and tell you nothing of its undiscovered gaps.
 
 **The list of moves**
-- Once a move has been made, `moves` gives one numbered line for each, in order, and no others. A pour's line ends in just the points that the score counts for it.
+- Once a move has been made, `moves` gives one numbered line for each, in order, and no others. A pour's line ends in the points that it won or lost. The rest of each line, including whose move it was, is only tested.
 - It leaves the game exactly as it was, and tells you nothing of the computer's undiscovered gaps.
 
 **Secrets**
-- Changing your undiscovered gaps changes neither the computer's move nor the chance that it states. Its seed is the same on every turn, so that can't tell it either.
-- Changing the computer's undiscovered gaps changes nothing in the position, the shapes, or the answer to any line that you type, refusals included, until paint finds the difference. If the computer makes the same move with the same outcome, it also tells it in the same words, with the same chance.
-- Before the end, a game prints only those texts, the help and the prompt.
+- Changing your undiscovered gaps changes neither the computer's move nor the chance that it states.
+- A gap of the computer's that paint hasn't reached makes no difference to the picture, the shapes on offer, or the reply to anything that you type.
+- Nor does it change how a move of the computer's is worded, or the chance that's stated with it.
+- Before the end, a game prints only those things, the help and the prompt.
 
-That's proved a turn at a time. It stops at the computer's choice of move, which does depend on its own gaps: a shape that it draws and then leaves is usually a trap. Nor does it cover how long a reply takes, or the seed: anyone who knows or finds that can replay the game, quit, and read the computer's gaps.
+The computer's choice of move can still give its gaps away: a shape that it draws and then leaves is usually a trap. So can the seed: anyone who knows or finds it can replay the game, quit, and read them. The proofs also say nothing of how long a reply takes.
 
 **The computer**
-- The referee never refuses its move.
+- It never tries a move that the rules refuse.
 - If you pass while it's ahead, it passes too, and wins.
 
 **The ending**
-- Unless reading or printing fails, a game ends by printing the real canvas. Without color, each pixel of that picture has the right two characters in the right place, so it shows every fill and every gap.
+- Unless reading or printing fails, a game ends by printing the real canvas. Without color, that picture is proved to show every fill and every gap in its place. In color, as on a terminal, it's only tested.
 - Below it there's a line for each pour, in order, and each gap is in its owner's list, as found or hidden.
-
-The proofs are about calls that return. They don't show that the program never panics or hangs.
 
 ## What's only tested
 - The ending in color, the wording of its lines, the score and winner that it prints, and that its lists name no gap that isn't there. Its whole text, apart from the picture's labels and key, is compared with a plain model's over random games, as are the scores and which moves are accepted.
 - Reading commands, the names of pixels, the panels, and how the position, the shapes and each move are put into words and pictures during a game.
-- The rest of planning: that every safe or leaking shape is called so, the gaps and pixels that a verdict lists, that no cut is missed, their order, what `try` shows, and putting it all into words. The replies are compared with a plain model's, which pours into one set of gaps after another, over random games in one small panel.
+- The rest of planning: which shapes are judged and on what canvas, that every safe or leaking shape is called so, the gaps and pixels that a verdict lists, that no cut is missed, their order, what `try` shows, and putting it all into words. The replies are compared with a plain model's, which pours into one set of gaps after another, over random games in one small panel.
 - The rest of `moves`: which gaps a stroke's line names, and that each line has the words that were used at the time. The list is compared with a plain model's over random games, and with what was said in whole games against the computer, where its points are also added up.
 - How the computer plays: its estimates, that avoiding a shape raises its suspicion, that it takes a shape that it's sure of, and that it beats players with fixed habits.
-
-No rule of the game rests on a check at run time, apart from the referee's own refusals.
 
 ## The code
 | In src/ | What it has |
