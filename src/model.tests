@@ -19,6 +19,7 @@ type Model {
   found_gaps: List<(Int, Int)> = [],
   told_pours: List<Text> = [],
   made: List<Made> = [],
+  has_resigned: Bool = false,
 }
 
 fn name(place: (Int, Int)) -> Text {
@@ -121,7 +122,9 @@ fn Model.gap_list(self, cell: Str) -> Text {
 // Returns what follows the final picture.
 fn Model.summary(self) -> List<Text> {
   [yours, its] = @scores
-  verdict = if yours > its {
+  verdict = if @has_resigned {
+    "You resigned, so the computer wins."
+  } else if yours > its {
     "You win!"
   } else if yours < its {
     "The computer wins."
@@ -139,6 +142,15 @@ fn Model.summary(self) -> List<Text> {
 fn without_color(text: Str) -> Text {
   pieces = text.split('\u{1b}').list()
   pieces[0] + pieces[1..].map(piece => piece.cut('m').1 else panic("a code ends in m")).join("")
+}
+
+fn expect_ending(game: Game, model: Model) {
+  ending = dialogue.ending(game, has_color: false) else panic("it's over")
+  lines = ending.lines()
+  expect lines[..2] == ["", "THE FINAL PICTURE"]
+  for (x, y), cell in model.cells { expect lines[y + 3][3 + 2 * x..5 + 2 * x] == cell }
+  expect lines[17..].join("\n") == model.summary().join("\n")
+  expect dialogue.ending(game, has_color: true).map(without_color) == ending
 }
 
 fn place_of(pixel: Int) -> (Int, Int) { (pixel % 26, pixel / 26) }
@@ -184,16 +196,15 @@ test "random games match the model" (seed: u32) {
     expect on_offer.has(place) == (cell == " ." and model.spread(place, [" ."]).size <= 20)
   }
 
+  // The game is ended both ways from here, whatever the score.
+  on_my_turn = if side == 0 { game } else { game.after(:pass) }
+  expect_ending(on_my_turn.after(:resign), Model { ..model, has_resigned: true })
+
   for passer in [side, 1 - side] {
     _ = game.play(:pass)
     model.pass(passer)
   }
 
   expect report.moves(game.view(:player)) == model.move_list()
-  ending = dialogue.ending(game, has_color: false) else panic("it's over")
-  lines = ending.lines()
-  expect lines[..2] == ["", "THE FINAL PICTURE"]
-  for (x, y), cell in model.cells { expect lines[y + 3][3 + 2 * x..5 + 2 * x] == cell }
-  expect lines[17..].join("\n") == model.summary().join("\n")
-  expect dialogue.ending(game, has_color: true).map(without_color) == ending
+  expect_ending(game, model)
 }
