@@ -28,7 +28,7 @@ None.
 - The computer passes when no stroke or pour looks worth it, even if it's behind. It takes a long shot only after your pass.
 - It leaves a solid shape of its own for a turn only one time in five, so most of those that it leaves are traps.
 - A new game's seed is below a million, so that it's easy to type again. It needn't withstand a cheat.
-- The end of the input resigns, as `quit` does. Resigning loses whatever the score, and still shows the final picture.
+- The end of the input resigns, as `quit` does. Resigning loses whatever the score, and still shows the final picture. The final score is then followed by "You resigned, so the computer wins."
 - Commands ignore case, and an empty line is `look`.
 - A verdict takes no account of the computer's habits in placing its gaps.
 - A shape or region is named by its first pixel. Verdicts, lists of pixels and a cut's two ends go in reading order: by row, then by column.

@@ -39,6 +39,8 @@ pub fn History.score(self, side: Side) -> Int {
 // Whether one more pass would end the game.
 pub fn History.ends_in_pass(self) -> Bool { @turns.last()?.event is some(:passed) }
 
+pub fn History.ends_in_resignation(self) -> Bool { @turns.last()?.event is some(:resigned) }
+
 pub fn History.is_over(self) -> Bool {
   match @turns.last_items(2).map(turn => turn.event) {
     [:passed, :passed] | [.., :resigned] => true

@@ -65,7 +65,7 @@ test "a player with no strokes and no shapes passes without being asked" with sc
 test "the end of the input resigns" with scenarios {
   with_game(() => {
     expect transcript("").ends_with(
-      "Final score: you 0, computer 0. The computer wins.\nTo play this canvas again, use --seed 1.\n"
+      "Final score: you 0, computer 0. You resigned, so the computer wins.\nTo play this canvas again, use --seed 1.\n"
     )
   })
 }

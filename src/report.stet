@@ -163,6 +163,7 @@ pub fn ending(canvas: Canvas, history: History, has_color: Bool) -> List<Text> {
   lines.push(holes(canvas, :computer))
   verdict = match history.leader() {
     some(:player) => "You win!"
+    some(:computer) if history.ends_in_resignation() => "You resigned, so the computer wins."
     some(:computer) => "The computer wins."
     none => "It's a tie."
   }
