@@ -65,3 +65,27 @@ test confidence {
   0.45 => "It gave that a 45% chance of holding."
   1.0  => "It gave that a 99% chance of holding."
 }
+
+// Returns the word that a number from 1 to 99 begins with when it's said aloud.
+fn first_word(number: Int) -> Str {
+  small = """
+    one two three four five six seven eight nine ten
+    eleven twelve thirteen fourteen fifteen sixteen seventeen eighteen nineteen
+    """
+  tens = "twenty thirty forty fifty sixty seventy eighty ninety"
+  if number < 20 { small.words().list()[number - 1] } else { tens.words().list()[number / 10 - 2] }
+}
+
+test "any chance is told as the nearest of 1% to 99%, with the article that it's spoken with" {
+  for step in 0..=10_000 {
+    told = confidence(F64(step) / 10_000.0)
+    ["It", "gave", "that", article, number, "chance", "of", "holding."] =
+      told.words().list() else panic("it's another sentence")
+    percent = number.strip_suffix("%")?.to_int() else panic("it's not a whole percentage")
+    expect 1 <= percent <= 99
+    expect every other in 1..=99 { (100 * percent - step).abs() <= (100 * other - step).abs() }
+
+    // "One" is said with a w, so e is the only vowel that begins a number.
+    expect article == if first_word(percent).starts_with("e") { "an" } else { "a" }
+  }
+}
