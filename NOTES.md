@@ -24,7 +24,7 @@ None.
 - A gap is discovered when paint reaches it. Paint that fills a gap and gets no further still holds, and the gap's pixel scores nothing.
 - Your own gaps leak your own paint, and `pour` doesn't warn you. Scores can be negative, and equal scores are a tie.
 - With no strokes left and nothing to pour, you pass automatically.
-- After a pour that it wasn't sure of, the computer says what chance it gave it, which is at most 99%. It's sure of a shape that would hold even if every pixel that might be a hidden gap of yours were one. In deciding whether and what to say, it counts as ink any gap of its own that was hidden before the pour, or it would give them away.
+- After a pour that it wasn't sure of, the computer says what chance it gave it, rounded to a whole number from 1% to 99%, with "an" before 8, 11, 18 and 80 to 89. It's sure of a shape that would hold even if every pixel that might be a hidden gap of yours were one. In deciding whether and what to say, it counts as ink any gap of its own that was hidden before the pour, or it would give them away.
 - The computer passes when no stroke or pour looks worth it, even if it's behind. It takes a long shot only after your pass.
 - It leaves a solid shape of its own for a turn only one time in five, so most of those that it leaves are traps.
 - A new game's seed is below a million, so that it's easy to type again. It needn't withstand a cheat.

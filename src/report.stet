@@ -97,8 +97,10 @@ pub fn moves(view: View) -> List<Text> {
 
 // Tells how the computer judged a risky pour, once it has been made.
 pub fn confidence(hold_chance: F64) -> Text {
-  percent = min(100.0 * hold_chance, 99.0)  // It wasn't sure, even if every sample held.
-  "It gave that a {percent.to_fixed(0)}% chance of holding."
+  // It wasn't sure, even if every sample held, and it never pours without some hope.
+  percent = (100.0 * hold_chance).round().to_int_clamped(1, 99)
+  article = if percent is 8 | 11 | 18 | 80..=89 { "an" } else { "a" }
+  "It gave that {article} {percent}% chance of holding."
 }
 
 // Shows the canvas, and what the player needs to choose a move.
