@@ -17,6 +17,7 @@ None.
 11. `check`, `try`, `cuts` and `moves` tell me nothing about the computer's undiscovered gaps.
 12. The game goes exactly as if I hadn't typed them, the computer's replies included.
 13. `moves` lists every move that has been made once, in order, and the points in the list add up to each side's score.
+14. Once I have no strokes left, and the computer on its turn leads by more than the sizes of all the shapes on offer added together, it wins, whatever I do and wherever the gaps are.
 
 ## Other rules that a player would notice
 - The canvas is 26 by 13. Its six panels vary with the seed, and their frame has no gaps.

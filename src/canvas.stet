@@ -245,6 +245,11 @@ pub spec fn Canvas.can_pour(self, at: Pixel) -> Bool {
   @is_free(at) and @size_at(at) <= limits.max_shape_size
 }
 
+// A pour wins a point a pixel, so no more than this can be won without another stroke.
+pub spec fn Canvas.pourable_count(self) -> Int {
+  range_list(0, pixel_count).count(pixel => @can_pour(pixel))
+}
+
 // Paint that's poured at `at` would reach no blank pixel outside that region.
 pub spec fn Canvas.would_hold(self, at: Pixel) -> Bool {
   every pixel: Pixel {

@@ -1,15 +1,19 @@
 // Takes each turn of a game, and returns what to print. It does no printing
 // itself, so that two games can be compared.
 import ./advice
+import ./canvas { Canvas }
 import ./command { Typo }
 import ./computer
-import ./game { Game, Move, differ_only_in_secrets, views_keep_secrets, view_decides_legality }
+import ./flood { connected }
+import ./game {
+  Game, Move, differ_only_in_secrets, is_out_of_reach, views_keep_secrets, view_decides_legality,
+}
 import ./grid { Pixel }
 import ./history { Turn }
 import ./refusal { Refusal }
 import ./report
 
-part proofs/dialogue
+part proofs/dialogue, proofs/lead
 
 fn play_and_tell(edit game: Game, move: Move) -> Text {
   turn = game.play(move)
@@ -85,7 +89,7 @@ pub fn computer_turn(edit game: Game, seed: u64) -> Text {
   claim Game.play never failed
   claim game == (old game).after(computer.take_turn(old game, seed))
 
-  // It never throws away a game that it could have won by passing.
+  // If it's ahead when the player passes, it takes the win. proofs/lead has the other won games.
   claim if (old game).history.can_win_by_passing(:computer) {
     game.history.is_over() and game.history.leader() == :computer
   }

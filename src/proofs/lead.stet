@@ -1,0 +1,95 @@
+// Shows that the computer wins every game in which its lead is out of the player's reach.
+part of dialogue
+
+spec fn has_safe_lead(game: Game) -> Bool {
+  is_out_of_reach(game.real_canvas(), game.history, :computer)
+}
+
+// Nothing calls this. It plays on as main does, with any gaps and any lines that the player types.
+pub fn wins_from_a_safe_lead(
+  edit game: Game,
+  lines: [Str],
+  seed: u64,
+  has_color: Bool,
+) -> ProofOnly<Bool> {
+  proved require game.is_turn_of(:computer), has_safe_lead(game)
+  claim succeeds and result
+
+  spec start = game
+  for line in lines {
+    invariant is_on_course(start, game)
+
+    if game.is_turn_of(:computer) {
+      proof stays_on_course(start, game, :pass)
+      _ = computer_turn(edit game, seed)
+    }
+
+    if game.is_turn_of(:player) {
+      proof stays_on_course(start, game, :pass)
+      _ = open_player_turn(edit game, has_color)
+    }
+
+    if game.is_turn_of(:player) {
+      proof if command.parse(line) returns :play(move) { stays_on_course(start, game, move) }
+      _ = answer(edit game, line, has_color)
+    }
+  }
+
+  // The game can't go on for ever, and it can only end one way.
+  proof_only(
+    if game.history.is_over() {
+      game.history.leader() == :computer
+    } else {
+      game.history.turns.size
+        <= start.history.turns.size + 2 * start.real_canvas().pourable_count() + 1
+    }
+  )
+}
+
+// The computer has won, or it still has its safe lead, and each round has used up a shape.
+spec fn is_on_course(start: Game, game: Game) -> Bool {
+  move_count = game.history.turns.size - start.history.turns.size
+  used = start.real_canvas().pourable_count() - game.real_canvas().pourable_count()
+  if game.history.is_over() {
+    game.history.leader() == :computer
+  } else if game.history.next_side() is :computer {
+    has_safe_lead(game) and move_count <= 2 * used
+  } else {
+    has_safe_lead(game) and move_count <= 2 * used + 1 and game.history.ends_in_pass()
+  }
+}
+
+proof fn stays_on_course(start: Game, game: Game, move: Move) {
+  require is_on_course(start, game), game.is_turn_of(:player) or move is :pass
+  claim if game.after(move) returns next { is_on_course(start, next) }
+
+  if game.after(move) returns next {
+    if move is :pour(at) {
+      uses_up_its_shape(game.real_canvas(), next.real_canvas(), at)
+    }
+  }
+}
+
+// A pour takes at least its own shape off the offer, and adds nothing to it.
+proof fn uses_up_its_shape(before: Canvas, after: Canvas, at: Pixel) {
+  require before.can_pour(at), after.ground == before.ground
+  require every pixel: Pixel {
+    (after.paint[pixel] is none)
+      == (before.paint[pixel] is none and not connected(before.open_pixels(), at, pixel))
+  }
+
+  claim before.size_at(at) >= 1
+  claim after.pourable_count() + before.size_at(at) <= before.pourable_count()
+
+  blank = before.blank_pixels()
+  open = before.open_pixels()
+  prove identical(after.blank_pixels(), blank)
+  flood.spreads(blank, at)
+  flood.spreads(open, at)
+  flood.stays_within(blank, at, pixel => connected(open, at, pixel) and before.is_free(pixel))
+  prove every pixel: Pixel {
+    if connected(blank, at, pixel) { before.can_pour(pixel) and not after.can_pour(pixel) }
+  } by {
+    flood.same_from_anywhere(blank, at, pixel)
+  }
+}
