@@ -26,7 +26,8 @@ None.
 - Your own gaps leak your own paint, and `pour` doesn't warn you. Scores can be negative, and equal scores are a tie.
 - With no strokes left and nothing to pour, you pass automatically.
 - After a pour that it wasn't sure of, the computer says what chance it gave it, rounded to a whole number from 1% to 99%, with "an" before 8, 11, 18 and 80 to 89. It's sure of a shape that would hold even if every pixel that might be a hidden gap of yours were one. In deciding whether and what to say, it counts as ink any gap of its own that was hidden before the pour, or it would give them away.
-- The computer passes when no stroke or pour looks worth it, even if it's behind. It takes a long shot only after your pass.
+- Once its lead is out of my reach (rule 14), the computer passes on every turn, whatever the shapes' verdicts, and even if it's sure of one. With no shapes, any lead is enough. A lead of exactly their total isn't.
+- The computer also passes when no stroke or pour looks worth it, even if it's behind. It takes a long shot only after your pass.
 - It leaves a solid shape of its own for a turn only one time in five, so most of those that it leaves are traps.
 - A new game's seed is below a million, so that it's easy to type again. It needn't withstand a cheat.
 - The end of the input resigns, as `quit` does. Resigning loses whatever the score, and still shows the final picture. The final score is then followed by "You resigned, so the computer wins."

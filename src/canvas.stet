@@ -134,6 +134,15 @@ pub fn Canvas.shapes(self) -> List<List<Pixel>> {
   found.filter(region => region.size <= limits.max_shape_size)
 }
 
+// Returns the sizes of all the shapes, added together.
+pub fn Canvas.points_on_offer(self) -> Int {
+  claim result == @pourable_count()
+
+  shapes = @shapes()
+  proof flood.sizes_add_up(@blank_pixels(), shapes)
+  shapes.sum(shape => shape.size)
+}
+
 pub fn Canvas.free_pixels(self) -> Mask {
   claim every pixel: Pixel { result[pixel] == @is_free(pixel) }
 
@@ -370,6 +379,7 @@ pub proof fn looks_alike(canvas: Canvas, viewer: Side) {
   spec seen = canvas.seen_by(viewer)
   claim identical(seen.blank_pixels(), canvas.blank_pixels())
   claim seen.gaps_left(viewer) == canvas.gaps_left(viewer)
+  claim seen.pourable_count() == canvas.pourable_count()
 }
 
 // A hidden gap is missing from the viewer's count of the other side's gaps.

@@ -1,7 +1,7 @@
 // The computer's turn: whether to pour, draw or pass.
 import random
 import ./canvas { Side }
-import ./game { Game, Move, View, differ_only_in_secrets, view_decides_legality }
+import ./game { Game, Move, View, differ_only_in_secrets, is_out_of_reach, view_decides_legality }
 import ./flood { flood }
 import ./grid { Pixel }
 import ./history { History }
@@ -32,16 +32,25 @@ fn is_private(view: View, bet: Bet) -> Bool {
   bet.hold_chance == 1.0 and owners.has(view.side) and not owners.has(view.side.other())
 }
 
+// Whether the viewer wins by passing from now on. With no strokes, the other side can only win the
+// shapes on offer, unless the viewer draws it another.
+fn cannot_be_caught(view: View) -> Bool {
+  rival = view.side.other()
+  view.history.strokes_left(rival) == 0
+    and view.history.score(view.side) - view.history.score(rival) > view.canvas.points_on_offer()
+}
+
 // Chooses a move for the side whose view this is.
 pub fn decide(view: View, edit rng: random.Rng) -> Move {
   claim if view.is_to_move() { view.allows(result) }
   claim result is not :resign
   claim if view.history.can_win_by_passing(view.side) { result is :pass }
+  claim if is_out_of_reach(view.canvas, view.history, view.side) { result is :pass }
 
   // After the other side's pass, a pass of its own would settle the game. Any other move, however
   // safe, gives that side another turn.
   winner_by_pass = if view.history.ends_in_pass() { view.history.leader() } else { none }
-  if winner_by_pass == view.side { return :pass }
+  if winner_by_pass == view.side or cannot_be_caught(view) { return :pass }
 
   suspicion = Suspicion(view, edit rng)
   blank = view.canvas.blank_pixels()
@@ -78,10 +87,12 @@ fn rng_for(history: History, seed: u64) -> random.Rng { random.stream(seed, hist
 pub fn take_turn(game: Game, seed: u64) -> Move {
   claim if game.is_turn_of(:computer) { game.allows(result) }
   claim if game.history.can_win_by_passing(:computer) { result is :pass }
+  claim if is_out_of_reach(game.real_canvas(), game.history, :computer) { result is :pass }
 
   var rng = rng_for(game.history, seed)
   move = decide(game.view(:computer), edit rng)
   proof view_decides_legality(game, move)
+  proof canvas.looks_alike(game.real_canvas(), :computer)
   move
 }
 

@@ -196,6 +196,24 @@ pub proof fn same_reach(open: Mask, other: Mask, start: Pixel) {
   )
 }
 
+// Regions that don't overlap cover as many pixels as their sizes add up to.
+pub proof fn sizes_add_up(open: Mask, found: [List<Pixel>]) {
+  require every region in found { is_region(open, region) }
+  require every pixel: Pixel { found.count(region => region.has(pixel)) <= 1 }
+  claim found.sum(region => region.size)
+    == range_list(0, pixel_count).count(pixel => found.count(region => region.has(pixel)) == 1)
+
+  last = found.last() else return
+  rest = found[..found.size - 1]
+  prove every pixel: Pixel {
+    found.count(region => region.has(pixel))
+      == rest.count(region => region.has(pixel))
+        + if connected(open, last[0], pixel) { 1 } else { 0 }
+  }
+
+  sizes_add_up(open, rest)
+}
+
 proof fn follows(open: Mask, route: Route, from: Pixel, to: Pixel) {
   require leads(open, route.path, from, to)
   claim connected(open, from, to)

@@ -47,9 +47,11 @@ fn endgames(seed: Int) -> List<Game> {
   found
 }
 
+fn lead(game: Game) -> Int { game.history.score(:computer) - game.history.score(:player) }
+
 // Returns the computer's lead, less a point for each pixel at which the referee would allow a pour.
 fn margin(game: Game) -> Int {
-  var left = game.history.score(:computer) - game.history.score(:player)
+  var left = lead(game)
   for at in 0..grid.pixel_count {
     _ = game.after(:pour(at)) catch _ { continue }
     left -= 1
@@ -58,16 +60,24 @@ fn margin(game: Game) -> Int {
   left
 }
 
-// Tries every way that the player could go on.
-fn computer_always_wins(game: Game, seed: u64) -> Bool {
-  if game.history.is_over() { return game.history.leader() == :computer }
-  if game.is_turn_of(:computer) {
-    return computer_always_wins(game.after(computer.take_turn(game, seed)), seed)
+// Tries every way that the player could go on. Pours in another order mostly come to the same
+// shapes and score, so each of those is only followed once.
+fn computer_always_wins(start: Game, seed: u64) -> Bool {
+  var waiting: List<Game> = [start], seen = Set<(List<List<grid.Pixel>>, Int)>()
+  while waiting.pop() is some(game) {
+    if game.history.is_over() {
+      if game.history.leader() != :computer { return false }
+    } else if game.is_turn_of(:computer) {
+      waiting.push(game.after(computer.take_turn(game, seed)))
+    } else {
+      shapes = game.view(:player).canvas.shapes()
+      if not seen.add((shapes, lead(game))) { continue }
+      waiting.append([game.after(:pass), game.after(:resign)])
+      for shape in shapes { waiting.push(game.after(:pour(shape[0]))) }
+    }
   }
 
-  var moves: List<Move> = [:pass, :resign]
-  for shape in game.view(:player).canvas.shapes() { moves.push(:pour(shape[0])) }
-  moves.all(move => computer_always_wins(game.after(move), seed))
+  true
 }
 
 const game_count = 2000
