@@ -36,5 +36,5 @@ printf 'draw %s\n' 'a1 f6' 'a3 d6' 'c1 g5' 'k1 p6' 'k3 n6' 'm1 q5' 't1 y6' 't3 w
 for row in $(seq 13) $(seq 13) $(seq 13); do
   printf "pour %s$row\nmoves\n" a b c d e f g h i j k l m n o p q r s t u v w x y z
 done >> long
-timeout 30 "$PROGRAM" --seed 56 < long > listed
+timeout 30 "$PROGRAM" --seed 29 < long > listed
 grep -q '^54\. The computer ' listed
