@@ -36,5 +36,6 @@ None.
 - A shape or region is named by its first pixel. Verdicts, lists of pixels and a cut's two ends go in reading order: by row, then by column.
 - `try` is refused as `draw` is, and `check b2` as `pour b2` is. With no strokes left `cuts` is refused as `draw` is, and otherwise `cuts b2` is refused if b2 is inked, frame or painted.
 - Cuts go by larger shape, then shorter stroke, then first end, then second end, then the shape's first pixel. Of those whose shapes have the very same pixels, only the first is kept. A cut belongs to the region that its shape lies in, wherever its stroke is.
+- Every reply that lists a cut ends with one line that warns that the computer moves next. `No cuts.` and the refusals don't.
 - In `moves`, a stroke names the gaps that the picture shows now: all of yours, and those of the computer's that paint has found (rule 3). So its line can gain a gap later. Gaps go in reading order, each once.
 - `moves` leaves out the chance that the computer gave a pour, and the reason for a pass that was made for you. With more words after it, it's an unknown command.

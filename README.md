@@ -68,6 +68,7 @@ In the position above:
     draw b8 b13: a8 for 6.
     draw c8 a10: a8 for 3.
     draw a11 c13: a12 for 3.
+    The computer moves next, and may pour your shape first or draw in it.
     Your move:
     try e8 e13
     If you draw e8 to e13:

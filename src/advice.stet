@@ -56,5 +56,8 @@ pub fn suggest_cuts(view: View, at: Pixel?) -> Text {
     some(pixel) => fail Refusal.taken(pixel)
   }
 
-  if best.is_empty() { "No cuts." } else { best.map(cut_line).join("\n") }
+  if best.is_empty() { return "No cuts." }
+  var lines = best.map(cut_line)
+  lines.push("The computer moves next, and may pour your shape first or draw in it.")
+  lines.join("\n")
 }

@@ -140,7 +140,8 @@ fn Model.cuts(self) -> List<ModelCut> {
 }
 
 fn cut_lines(chosen: [ModelCut]) -> Text {
-  if chosen.is_empty() { "No cuts." } else { chosen.map(cut => cut.text).join("\n") }
+  warning = "The computer moves next, and may pour your shape first or draw in it."
+  if chosen.is_empty() { "No cuts." } else { "{chosen.map(cut => cut.text).join("\n")}\n{warning}" }
 }
 
 fn any_pixel(edit rng: random.Rng) -> Int { panel[rng.below(panel.size)] }

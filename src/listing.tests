@@ -32,6 +32,7 @@ test "mistakes and commands that use no turn aren't listed" with scenarios {
     draw a1 f6: a2 for 15.
     draw d1 i6: e1 for 15.
     draw f1 a6: a1 for 15.
+    The computer moves next, and may pour your shape first or draw in it.
     > look
     Nothing to pour.
     > MOVES

@@ -149,6 +149,7 @@ test "cuts gives the best stroke for each region, or five for one, and may back 
     draw d8 d13: a8 for 18.
     draw n8 n13: k8 for 18.
     draw u1 z6: v1 for 15.
+    The computer moves next, and may pour your shape first or draw in it.
     > draw a5 e1 gap c3
     You draw a5 to e1.
     The computer draws d8 to d13.
@@ -162,24 +163,28 @@ test "cuts gives the best stroke for each region, or five for one, and may back 
     draw n8 n13: k8 for 18.
     draw u1 z6: v1 for 15.
     draw d3 c4: a1 for 10.
+    The computer moves next, and may pour your shape first or draw in it.
     > cuts b2
     draw d3 c4: a1 for 10.
     draw c2 b3: a1 for 8.
     draw d1 b3: a1 for 7.
     draw c2 a4: a1 for 7.
     draw d1 a4: a1 for 6.
+    The computer moves next, and may pour your shape first or draw in it.
     > cuts a8
     draw e8 e13: a8 for 18.
     draw c8 c13: a8 for 12.
     draw b8 b13: a8 for 6.
     draw c8 a10: a8 for 3.
     draw a11 c13: a12 for 3.
+    The computer moves next, and may pour your shape first or draw in it.
     > cuts z1
     draw u1 z6: v1 for 15.
     draw y1 t6: t1 for 15.
     draw t2 y7: t3 for 15.
     draw z2 u7: z3 for 15.
     draw v1 z5: w1 for 10.
+    The computer moves next, and may pour your shape first or draw in it.
     > try d3 c4
     If you draw d3 to c4:
     a1 for 10: safe.
@@ -265,6 +270,7 @@ test "a leak that has to run along a wall takes two gaps" with scenarios {
     draw g4 g5: h4 for 7.
     draw g4 h5: h4 for 7.
     draw h4 g5: i4 for 6.
+    The computer moves next, and may pour your shape first or draw in it.
     > look
     Shapes: c1 for 6, g1 for 6, g4 for 9.
     """)
@@ -339,6 +345,7 @@ test "one stroke may cut two regions, and only check works without strokes" with
     draw v2 s5: v4 for 10.
     draw d2 g5: g1 for 6.
     draw b2 b5: a2 for 4.
+    The computer moves next, and may pour your shape first or draw in it.
     > try a3 a4
     If you draw a3 to a4:
     g1 for 14: at risk from 1 gap, among e2, d3, c4, c5.
@@ -368,6 +375,64 @@ test "one stroke may cut two regions, and only check works without strokes" with
     i9 for 15: safe.
     z9 for 10: safe.
     v13 for 1: safe.
+    """)
+}
+
+test "a list of cuts warns that the computer moves next, as it then does" with scenarios {
+  expect_session(217, """
+    > draw k1 o5
+    You draw k1 to o5.
+    The computer draws f1 to a6.
+    Shapes: a1 for 15, i1 for 20, l1 for 20.
+    > pour l1
+    You pour at l1. It holds: +20.
+    The computer pours at i1. It holds: +20.
+    Shapes: a1 for 15.
+    > draw t9 x13
+    You draw t9 to x13.
+    The computer pours at a1. It holds: +15.
+    Shapes: s9 for 15, u9 for 20.
+    > pour u9
+    You pour at u9. It holds: +20.
+    The computer pours at s9. It holds: +15.
+    Nothing to pour.
+    > cuts
+    draw g1 g1: f2 for 20.
+    draw d8 d13: a8 for 18.
+    draw u1 z6: v1 for 15.
+    draw l7 q12: m7 for 15.
+    The computer moves next, and may pour your shape first or draw in it.
+    > cuts f2
+    draw g1 g1: f2 for 20.
+    draw f2 f2: g1 for 20.
+    draw e3 e3: g1 for 20.
+    draw f3 f3: g1 for 20.
+    draw g3 g3: g1 for 20.
+    The computer moves next, and may pour your shape first or draw in it.
+    > cuts k1
+    k1 isn't blank.
+    > draw g1 g1
+    You draw g1.
+    The computer draws c6.
+    Shapes: f2 for 18, b6 for 1.
+    > check
+    f2 for 18: at risk from 1 gap, among c6.
+    b6 for 1: at risk from 1 gap, among c6.
+    > cuts b6
+    draw c5 d6: b6 for 1.
+    The computer moves next, and may pour your shape first or draw in it.
+    > quit
+    You resign.
+    THE FINAL PICTURE
+    You pour at l1. It holds: +20.
+    The computer pours at i1. It holds: +20.
+    The computer pours at a1. It holds: +15.
+    You pour at u9. It holds: +20.
+    The computer pours at s9. It holds: +15.
+    Your gaps: none.
+    Its gaps: c6 (hidden).
+    Final score: you 40, computer 50. You resigned, so the computer wins.
+    To play this canvas again, use --seed 217.
     """)
 }
 

@@ -29,6 +29,7 @@ printf 'draw %s\n' 'k13 o9' 's3 u1 gap s3' 'v1 z5 gap v1' 'c13 g9' > moves
 timeout 30 "$PROGRAM" --seed 143 < plans > planned
 test "$(grep -c '^If you draw z13:$' planned)" -eq 100
 test "$(grep -c '^draw .* for [0-9]*\.$' planned)" -eq 1000
+test "$(grep -c '^The computer moves next, ' planned)" -eq 100
 
 # The moves are listed after each attempt to pour, all through a game of over 50 moves.
 printf 'draw %s\n' 'a1 f6' 'a3 d6' 'c1 g5' 'k1 p6' 'k3 n6' 'm1 q5' 't1 y6' 't3 w6' 'v1 z5' \
