@@ -120,3 +120,45 @@ test "the longest shot is told as 1%" with scenarios {
     To play this canvas again, use --seed 2727.
     """)
 }
+
+test "five traps in a row leave it no warier than it began" with scenarios {
+  expect_session(85, """
+    > draw b1 f5 gap c2
+    You draw b1 to f5.
+    The computer pours at a1. It LEAKS through c2, over 20 more pixels: -15.
+    It gave that a 44% chance of holding.
+    Nothing to pour.
+    > draw m1 m6 gap m6
+    You draw m1 to m6.
+    The computer pours at j1. It LEAKS through m6, over 24 more pixels: -18.
+    It gave that a 48% chance of holding.
+    Nothing to pour.
+    > draw v1 v6 gap v5
+    You draw v1 to v6.
+    The computer pours at s1. It LEAKS through v5, over 24 more pixels: -18.
+    It gave that a 47% chance of holding.
+    Nothing to pour.
+    > draw m8 m13 gap m8
+    You draw m8 to m13.
+    The computer pours at j8. It LEAKS through m8, over 24 more pixels: -18.
+    It gave that a 45% chance of holding.
+    Nothing to pour.
+    > draw v8 v13 gap v10
+    You draw v8 to v13.
+    The computer pours at s8. It LEAKS through v10, over 24 more pixels: -18.
+    It gave that a 46% chance of holding.
+    Nothing to pour.
+    > quit
+    You resign.
+    THE FINAL PICTURE
+    The computer pours at a1. It LEAKS through c2, over 20 more pixels: -15.
+    The computer pours at j1. It LEAKS through m6, over 24 more pixels: -18.
+    The computer pours at s1. It LEAKS through v5, over 24 more pixels: -18.
+    The computer pours at j8. It LEAKS through m8, over 24 more pixels: -18.
+    The computer pours at s8. It LEAKS through v10, over 24 more pixels: -18.
+    Your gaps: c2 (found), v5 (found), m6 (found), m8 (found), v10 (found).
+    Its gaps: none.
+    Final score: you 0, computer -87. You resigned, so the computer wins.
+    To play this canvas again, use --seed 85.
+    """)
+}
