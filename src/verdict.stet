@@ -41,6 +41,7 @@ fn widened(seen: Canvas, open: Mask, reached: [Pixel]) -> Mask {
   for done, pixel in reached {
     around = grid.neighbors(pixel)
     for at, neighbor in around {
+      // The walls around the pixels that are done have been opened already.
       invariant is_widened(seen, open, reached[..done], wider)
       invariant every i in 0..at {
         if around[i] is some(wall) and is_doubtful(seen, wall) { wider[wall] }

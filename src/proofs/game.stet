@@ -11,7 +11,6 @@ pub proof fn refusals_keep_secrets(a: Game, b: Game, move: Move) {
   views_keep_secrets(a, b, side)
   canvas.looks_alike(a.canvas, side)
   canvas.looks_alike(b.canvas, side)
-  prove every pixel: Pixel { a.canvas.is_free(pixel) == b.canvas.is_free(pixel) }
   if move is :draw(drawn, gaps) {
     prove a.canvas.refusal_to_draw(drawn, gaps) == b.canvas.refusal_to_draw(drawn, gaps)
   }

@@ -83,9 +83,9 @@ proof fn uses_up_its_shape(before: Canvas, after: Canvas, at: Pixel) {
 
   blank = before.blank_pixels()
   open = before.open_pixels()
-  prove identical(after.blank_pixels(), blank)
   flood.spreads(blank, at)
-  flood.spreads(open, at)
+
+  // The paint covers the whole shape, and each of the shape's pixels was on offer until then.
   flood.stays_within(blank, at, pixel => connected(open, at, pixel) and before.is_free(pixel))
   prove every pixel: Pixel {
     if connected(blank, at, pixel) { before.can_pour(pixel) and not after.can_pour(pixel) }
