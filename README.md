@@ -125,17 +125,18 @@ The computer's choice of move can still give its gaps away: a shape that it draw
 **The computer**
 - It never tries a move that the rules refuse.
 - If you pass while it's ahead, it passes too, and wins.
+- If you have no strokes left, and on its turn it leads by more than all the shapes on offer added together, it passes. It then wins, whatever you type and wherever the gaps are, and you can't put off the end for ever by making moves.
 
 **The ending**
 - Unless reading or printing fails, a game ends by printing the real canvas. Without color, that picture is proved to show every fill and every gap in its place. In color, as on a terminal, it's only tested.
 - Below it there's a line for each pour, in order, and each gap is in its owner's list, as found or hidden.
 
 ## What's only tested
-- The ending in color, the wording of its lines, the score and winner that it prints, and that its lists name no gap that isn't there. Its whole text, apart from the picture's labels and key, is compared with a plain model's over random games, as are the scores and which moves are accepted.
+- The ending in color, the wording of its lines, the score and winner that it prints, that it says when you resigned, and that its lists name no gap that isn't there. Its whole text, apart from the picture's labels and key, is compared with a plain model's over random games, as are the scores and which moves are accepted.
 - Reading commands, the names of pixels, the panels, and how the position, the shapes and each move are put into words and pictures during a game.
-- The rest of planning: which shapes are judged and on what canvas, that every safe or leaking shape is called so, the gaps and pixels that a verdict lists, that no cut is missed, their order, what `try` shows, and putting it all into words. The replies are compared with a plain model's, which pours into one set of gaps after another, over random games in one small panel.
+- The rest of planning: which shapes are judged and on what canvas, that every safe or leaking shape is called so, the gaps and pixels that a verdict lists, that no cut is missed, their order, the warning that follows them, what `try` shows, and putting it all into words. The replies are compared with a plain model's, which pours into one set of gaps after another, over random games in one small panel.
 - The rest of `moves`: which gaps a stroke's line names, and that each line has the words that were used at the time. The list is compared with a plain model's over random games, and with what was said in whole games against the computer, where its points are also added up.
-- How the computer plays: its estimates, that avoiding a shape raises its suspicion, that it takes a shape that it's sure of, and that it beats players with fixed habits.
+- How the computer plays: its estimates and how they're worded, that avoiding a shape raises its suspicion, that it comes to trust you but grows no warier, that it takes a shape that it's sure of unless the game is already won, and that it beats players with fixed habits.
 
 ## The code
 | In src/ | What it has |
@@ -145,4 +146,4 @@ The computer's choice of move can still give its gaps away: a shape that it draw
 | suspicion, sketch, computer | The computer's guesses, its strokes and its turn |
 | verdict, cuts, advice | Whether a shape is safe, the strokes that would make one, and the replies to `check`, `try` and `cuts` |
 | command, dialogue, picture, report, main | Reading, each turn's text, and printing |
-| proofs/ | That no turn gives away the computer's gaps, and that verdicts and cuts are borne out |
+| proofs/ | That no turn gives away the computer's gaps, that verdicts and cuts are borne out, and that a lead out of your reach wins |
