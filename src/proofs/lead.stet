@@ -15,24 +15,13 @@ pub fn wins_from_a_safe_lead(
   proved require game.is_turn_of(:computer), has_safe_lead(game)
   claim succeeds and result
 
-  spec start = game
+  start = game
   for line in lines {
     invariant is_on_course(start, game)
 
-    if game.is_turn_of(:computer) {
-      proof stays_on_course(start, game, :pass)
-      _ = computer_turn(edit game, seed)
-    }
-
-    if game.is_turn_of(:player) {
-      proof stays_on_course(start, game, :pass)
-      _ = open_player_turn(edit game, has_color)
-    }
-
-    if game.is_turn_of(:player) {
-      proof if command.parse(line) returns :play(move) { stays_on_course(start, game, move) }
-      _ = answer(edit game, line, has_color)
-    }
+    if game.is_turn_of(:computer) { computer_keeps_on_course(start, edit game, seed) }
+    if game.is_turn_of(:player) { opening_keeps_on_course(start, edit game, has_color) }
+    if game.is_turn_of(:player) { answer_keeps_on_course(start, edit game, line, has_color) }
   }
 
   // The game can't go on for ever, and it can only end one way.
@@ -44,6 +33,30 @@ pub fn wins_from_a_safe_lead(
         <= start.history.turns.size + 2 * start.real_canvas().pourable_count() + 1
     }
   )
+}
+
+fn computer_keeps_on_course(start: Game, edit game: Game, seed: u64) {
+  proved require game.is_turn_of(:computer), is_on_course(start, game)
+  claim succeeds and is_on_course(start, game)
+
+  proof stays_on_course(start, game, :pass)
+  _ = computer_turn(edit game, seed)
+}
+
+fn opening_keeps_on_course(start: Game, edit game: Game, has_color: Bool) {
+  proved require game.is_turn_of(:player), is_on_course(start, game)
+  claim succeeds and is_on_course(start, game)
+
+  proof stays_on_course(start, game, :pass)
+  _ = open_player_turn(edit game, has_color)
+}
+
+fn answer_keeps_on_course(start: Game, edit game: Game, line: Str, has_color: Bool) {
+  proved require game.is_turn_of(:player), is_on_course(start, game)
+  claim succeeds and is_on_course(start, game)
+
+  proof if command.parse(line) returns :play(move) { stays_on_course(start, game, move) }
+  _ = answer(edit game, line, has_color)
 }
 
 // The computer has won, or it still has its safe lead, and each round has used up a shape.
