@@ -39,7 +39,7 @@ With `--seed 1`, `draw a5 e1 gap c3` sets a trap in the top left corner, and the
 
 Do you `pour a8` for 18? If you don't and it's solid, the computer will. And each turn that you leave a1 alone, it grows surer that you know something. It samples 400 ways that your gaps could lie, favors those that explain what you haven't poured, and pours into each to judge its chances.
 
-It also learns two things as a game goes on. It learns to trust you: each stroke of yours that paint shows to be solid makes it expect fewer bluffs. Catching you bluffing can undo that trust, but makes it no warier than it began. And it learns how often you pour straight after its strokes: the more you do, the more it bluffs.
+It also learns two things as a game goes on. It learns to trust you: if paint shows enough of your strokes to be solid, it expects fewer bluffs. Catching you bluffing can undo that trust, but makes it no warier than it began. And it learns how often you pour straight after its strokes: the more you do, the more it bluffs.
 
 The final picture shows every fill and every gap, found or not. On a terminal it's in color, unless NO_COLOR is set.
 

@@ -89,7 +89,8 @@ pub fn computer_turn(edit game: Game, seed: u64) -> Text {
   claim Game.play never failed
   claim game == (old game).after(computer.take_turn(old game, seed))
 
-  // If it's ahead when the player passes, it takes the win. proofs/lead has the other won games.
+  // If it's ahead when the player passes, it takes the win.
+  // proofs/lead shows that it also wins once its lead is out of the player's reach.
   claim if (old game).history.can_win_by_passing(:computer) {
     game.history.is_over() and game.history.leader() == :computer
   }
