@@ -17,6 +17,7 @@ pub fn wins_from_a_safe_lead(
 
   start = game
   for line in lines {
+    // Whatever the player does, it costs the computer no more than it takes off the offer.
     invariant is_on_course(start, game)
 
     if game.is_turn_of(:computer) { computer_keeps_on_course(start, edit game, seed) }
@@ -39,6 +40,7 @@ fn computer_keeps_on_course(start: Game, edit game: Game, seed: u64) {
   proved require game.is_turn_of(:computer), is_on_course(start, game)
   claim succeeds and is_on_course(start, game)
 
+  // It passes, by take_turn's claim.
   proof stays_on_course(start, game, :pass)
   _ = computer_turn(edit game, seed)
 }
