@@ -1,6 +1,6 @@
 // Lets tests play a session through the real main.
 import server/scenarios { run_command }
-import ./main
+import ../main
 
 // Returns what's printed after each prompt.
 pub fn replies(seed: Int, typed: [Str]) -> List<Text> {

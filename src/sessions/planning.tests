@@ -1,7 +1,7 @@
 // Sessions in which the player plans moves, played through the real main.
 import server/scenarios
-import ./main
-import ./sessions { expect_session, replies }
+import ../main
+import ./harness { expect_session, replies }
 
 test "the computer's walls are safe once its five gaps are found" with scenarios {
   expect_session(168, """

@@ -1,7 +1,7 @@
 // Sessions in which the player lists the moves so far, played through the real main.
 import server/scenarios
-import ./main
-import ./sessions { expect_session, replies }
+import ../main
+import ./harness { expect_session, replies }
 
 test "mistakes and commands that use no turn aren't listed" with scenarios {
   expect_session(1, """

@@ -1,6 +1,6 @@
 // Sessions in which the computer states its chances, played through the real main.
 import server/scenarios
-import ./sessions { expect_session }
+import ./harness { expect_session }
 
 test "a chance in the eighties takes an" with scenarios {
   expect_session(316, """
