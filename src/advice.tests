@@ -3,6 +3,7 @@
 import random
 import ./dialogue
 import ./game { Game, Move }
+import ./screens { Screen }
 
 type Cell = blank | wall | own_gap | doubtful
 type Model { cells: List<Cell>, unfound: Int }
@@ -206,7 +207,9 @@ test "try matches the model, or is refused as draw is" (seed: u32) {
     }
 
     around = drawn.pixels.flat_map(at => beside(at))
-    expect tried.lines()[16..].join("\n")
+    screen = Screen(tried)
+    expect screen.above == ["If you draw {drawn.name()}:"]
+    expect screen.below.join("\n")
       == Model(game.view(:player).canvas)
         .after(drawn.pixels, gaps)
         .lines(region => region.size <= 20 or region.any(at => around.has(at)))

@@ -3,6 +3,7 @@ import ./canvas { Canvas }
 import ./grid { name_of }
 import ./helpers { draw, game_after, pour }
 import ./limits
+import ./screens { Screen }
 import ./stroke { Stroke }
 
 test "a pour that the computer wasn't sure of is told with its chance" {
@@ -162,11 +163,12 @@ test "all through a game, the list repeats what was told, and its points make th
 test "try shows the picture that draw would leave, with its key and without the score" {
   has_color = each(false, true)
   var game = game_after([:pass, draw("z3 x1", "y2")])
-  tried = answer(edit game, "try a5 e1 gap c3", has_color)
+  tried = Screen(answer(edit game, "try a5 e1 gap c3", has_color))
   _ = answer(edit game, "draw a5 e1 gap c3", has_color)
-  expect tried.lines()[0] == "If you draw a5 to e1:"
-  expect tried.lines()[1..16] == position(game, has_color).lines()[1..16]
-  expect tried.lines()[16..] == [
+  drawn = Screen(position(game, has_color))
+  expect tried.above == ["If you draw a5 to e1:"] and drawn.above == [""]
+  expect tried.picture == drawn.picture
+  expect tried.below == [
     "a1 for 10: leaks through c3.",
     "f1 for 317: too large.",
     "y1 for 3: at risk from 1 gap, among x1, y2, z3.",
@@ -175,5 +177,6 @@ test "try shows the picture that draw would leave, with its key and without the 
 
 test "try has nothing to pour if there's no shape, and no region beside its stroke" {
   var game = game_after([draw("a2 b1"), :pass])
-  expect answer(edit game, "try a1 a1", has_color: false).lines()[16..] == ["Nothing to pour."]
+  tried = Screen(answer(edit game, "try a1 a1", has_color: false))
+  expect tried.above == ["If you draw a1:"] and tried.below == ["Nothing to pour."]
 }

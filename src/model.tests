@@ -5,6 +5,7 @@ import ./canvas { Canvas }
 import ./dialogue
 import ./game { Game, Move }
 import ./report
+import ./screens { Screen }
 import ./stroke { Stroke }
 
 // `words` has no full stop, and `gaps` are all of a stroke's, found or not.
@@ -146,10 +147,10 @@ fn without_color(text: Str) -> Text {
 
 fn expect_ending(game: Game, model: Model) {
   ending = dialogue.ending(game, has_color: false) else panic("it's over")
-  lines = ending.lines()
-  expect lines[..2] == ["", "THE FINAL PICTURE"]
-  for (x, y), cell in model.cells { expect lines[y + 3][3 + 2 * x..5 + 2 * x] == cell }
-  expect lines[17..].join("\n") == model.summary().join("\n")
+  screen = Screen(ending)
+  expect screen.above == ["", "THE FINAL PICTURE"]
+  for (x, y), cell in model.cells { expect screen.cell(x, y) == cell }
+  expect screen.below == model.summary()
   expect dialogue.ending(game, has_color: true).map(without_color) == ending
 }
 

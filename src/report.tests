@@ -1,5 +1,6 @@
 import ./game { Move }
 import ./helpers { draw, game_after, pour }
+import ./screens { Screen }
 
 fn last_told(moves: [Move]) -> Text {
   view = game_after(moves).view(:player)
@@ -39,7 +40,9 @@ test "the moves name just those of the computer's gaps that paint has found" {
 
 test "the position gives the score, the supplies and the shapes" {
   view = game_after([draw("a5 e1", "c3"), draw("z3 x1", "y2"), pour("a1"), :pass]).view(:player)
-  expect position(view, has_color: false).lines()[15..] == [
+  screen = Screen(position(view, has_color: false))
+  expect screen.above.is_empty()
+  expect screen.below == [
     "Score: you -10, computer 0. You have 8 strokes and 4 gaps. It has 8 strokes.",
     "Nothing to pour.",
     "If you pass now, the game ends.",
@@ -53,7 +56,9 @@ test "the ending lists every pour and every gap" {
   game =
     game_after([draw("a3 c1", "b2"), draw("b3 c2"), pour("a1"), draw("z3 x1", "y2"), :pass, :pass])
   canvas = game.final_canvas() else panic("the game is over")
-  expect ending(canvas, game.history, has_color: false)[16..] == [
+  screen = Screen(ending(canvas, game.history, has_color: false).join("\n"))
+  expect screen.above == ["THE FINAL PICTURE"]
+  expect screen.below == [
     "You pour at a1. It seeps into b2, but holds: +3.",
     "Your gaps: b2 (found).",
     "Its gaps: y2 (hidden).",

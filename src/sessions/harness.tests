@@ -1,6 +1,7 @@
 // Lets tests play a session through the real main.
 import server/scenarios { run_command }
 import ../main
+import ../screens { Screen, has_picture }
 
 // Returns what's printed after each prompt.
 pub fn replies(seed: Int, typed: [Str]) -> List<Text> {
@@ -9,9 +10,15 @@ pub fn replies(seed: Int, typed: [Str]) -> List<Text> {
   result.stdout.split_text("Your move:\n").list()[1..].map(reply => copy reply)
 }
 
-// A sentence begins with a letter, or with a move's number and its dot.
-fn is_sentence(line: Str) -> Bool {
-  line != "" and (line[0].is_letter() or line.cut('.').0.parse_digits(10) is not none)
+// Returns a reply's lines, apart from its picture, its line of scores and any that are empty.
+fn wording(reply: Str) -> List<Text> {
+  var lines = reply.lines().map(line => copy line)
+  if has_picture(reply) {
+    screen = Screen(reply)
+    lines = screen.above + screen.below
+  }
+
+  lines.filter(line => line != "" and not line.starts_with("Score:"))
 }
 
 // `session` has each typed line after "> ", and then its reply without the picture or the score.
@@ -21,9 +28,7 @@ pub fn expect_session(seed: Int, session: Str) {
     var heard = List<Text>()
     for at, reply in replies(seed, typed)[..typed.size] {
       heard.push("> {typed[at]}")
-      for line in reply.lines() {
-        if is_sentence(line) and not line.starts_with("Score:") { heard.push(line) }
-      }
+      heard.append(wording(reply))
     }
 
     expect heard.join("\n") == session

@@ -12,6 +12,16 @@ test "mistakes and commands that use no turn aren't listed" with scenarios {
     Fence off a shape of up to 20 pixels, and either side may pour paint into it.
     If it holds, the pourer wins a point a pixel. If it leaks, the pourer loses as
     many, and the spill ruins all that it reaches. You each have 9 strokes, and
+    5 gaps to hide in them. Mind your tells: the computer sees what you don't pour.
+      draw a5 e1          a solid stroke: up to 6 pixels, straight or diagonal
+      draw a5 e1 gap c3   the same to its eyes, but with c3 left out
+      pour a1             pour into the shape at a1
+      pass                two passes in a row end the game
+      try a5 e1 gap c3    see a stroke before you draw it
+      check, check a1     which shapes are safe to pour
+      cuts, cuts a1       strokes that make a safe shape
+      moves               the game so far
+      look, help, quit
     > moves 3
     The commands are draw, pour, pass, try, check, cuts, moves, look, help and quit.
     > move
