@@ -1,6 +1,5 @@
 // Sessions that show how a game ends, played through the real main.
 import server/scenarios
-import ../main
 import ./harness { expect_session, replies }
 
 test "a player who resigns while ahead is told why the computer wins" with scenarios {
@@ -24,12 +23,10 @@ test "a player who resigns while ahead is told why the computer wins" with scena
     pass
     """
   typed = "{moves}{each("", "\nquit")}"
-  scenarios.run(main.main, autostart: false, () => {
-    expect replies(2727, typed.lines())[17].lines().last_items(2) == [
-      "Final score: you 42, computer 31. You resigned, so the computer wins.",
-      "To play this canvas again, use --seed 2727.",
-    ]
-  })
+  expect replies(2727, typed.lines())[17].lines().last_items(2) == [
+    "Final score: you 42, computer 31. You resigned, so the computer wins.",
+    "To play this canvas again, use --seed 2727.",
+  ]
 }
 
 test "with any lead, it takes the win from a player who can't move" with scenarios {

@@ -3,11 +3,25 @@ import server/scenarios { run_command }
 import ../main
 import ../screens { Screen, has_picture }
 
+// Runs `scene` on a simulated machine, where each command starts the game.
+pub fn with_game(scene: fn()) { scenarios.run(main.main, autostart: false, scene) }
+
+// Returns all that a game prints.
+pub fn transcript(seed: u64, input: [u8]) -> Text {
+  var printed = ""
+  with_game(() => {
+    result = run_command("--seed {seed}", input)
+    expect result.exit_code == 0 and result.stderr == ""
+    printed = result.stdout
+  })
+
+  printed
+}
+
 // Returns what's printed after each prompt.
-pub fn replies(seed: Int, typed: [Str]) -> List<Text> {
-  result = run_command("--seed {seed}", input: "{typed.join("\n")}\n")
-  expect result.exit_code == 0 and result.stderr == ""
-  result.stdout.split_text("Your move:\n").list()[1..].map(reply => copy reply)
+pub fn replies(seed: u64, typed: [Str]) -> List<Text> {
+  printed = transcript(seed, "{typed.join("\n")}\n")
+  printed.split_text("Your move:\n").list()[1..].map(reply => copy reply)
 }
 
 // Returns a reply's lines, apart from its picture, its line of scores and any that are empty.
@@ -22,15 +36,13 @@ fn wording(reply: Str) -> List<Text> {
 }
 
 // `session` has each typed line after "> ", and then its reply without the picture or the score.
-pub fn expect_session(seed: Int, session: Str) {
+pub fn expect_session(seed: u64, session: Str) {
   typed = session.lines().filter_map(line => line.strip_prefix("> "))
-  scenarios.run(main.main, autostart: false, () => {
-    var heard = List<Text>()
-    for at, reply in replies(seed, typed)[..typed.size] {
-      heard.push("> {typed[at]}")
-      heard.append(wording(reply))
-    }
+  var heard = List<Text>()
+  for at, reply in replies(seed, typed)[..typed.size] {
+    heard.push("> {typed[at]}")
+    heard.append(wording(reply))
+  }
 
-    expect heard.join("\n") == session
-  })
+  expect heard.join("\n") == session
 }

@@ -1,6 +1,5 @@
 // Sessions in which the player lists the moves so far, played through the real main.
 import server/scenarios
-import ../main
 import ./harness { expect_session, replies }
 
 test "mistakes and commands that use no turn aren't listed" with scenarios {
@@ -326,17 +325,13 @@ test "a pass that was made for the player is listed without its reason" with sce
 }
 
 test "the computer's hidden gap isn't listed until paint finds it" with scenarios {
-  scenarios.run(main.main, autostart: false, () => {
-    heard = replies(1, ["draw a5 e1 gap c3", "moves", "pour a8", "moves"])
-    expect heard[1] == "1. You draw a5 to e1, with a gap at c3.\n2. The computer draws d8 to d13.\n"
-    expect heard[3].lines()[1] == "2. The computer draws d8 to d13, with a gap at d11."
-  })
+  heard = replies(1, ["draw a5 e1 gap c3", "moves", "pour a8", "moves"])
+  expect heard[1] == "1. You draw a5 to e1, with a gap at c3.\n2. The computer draws d8 to d13.\n"
+  expect heard[3].lines()[1] == "2. The computer draws d8 to d13, with a gap at d11."
 }
 
 test "a game goes the same way with the list between its moves" with scenarios {
   moves = ["draw a5 e1 gap c3", "draw d3 c4", "pour a8", "pass", "quit"]
-  scenarios.run(main.main, autostart: false, () => {
-    listed = replies(1, moves.flat_map(move => ["moves", move]))
-    expect listed.chunks(2).map(turn => turn[1]) == replies(1, moves)
-  })
+  listed = replies(1, moves.flat_map(move => ["moves", move]))
+  expect listed.chunks(2).map(turn => turn[1]) == replies(1, moves)
 }

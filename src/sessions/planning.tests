@@ -1,6 +1,5 @@
 // Sessions in which the player plans moves, played through the real main.
 import server/scenarios
-import ../main
 import ./harness { expect_session, replies }
 
 test "the computer's walls are safe once its five gaps are found" with scenarios {
@@ -437,22 +436,18 @@ test "a list of cuts warns that the computer moves next, as it then does" with s
 }
 
 test "the help shows the commands that use no turn" with scenarios {
-  scenarios.run(main.main, autostart: false, () => {
-    expect replies(1, ["help"])[0].lines()[10..] == [
-      "  try a5 e1 gap c3    see a stroke before you draw it",
-      "  check, check a1     which shapes are safe to pour",
-      "  cuts, cuts a1       strokes that make a safe shape",
-      "  moves               the game so far",
-      "  look, help, quit",
-    ]
-  })
+  expect replies(1, ["help"])[0].lines()[10..] == [
+    "  try a5 e1 gap c3    see a stroke before you draw it",
+    "  check, check a1     which shapes are safe to pour",
+    "  cuts, cuts a1       strokes that make a safe shape",
+    "  moves               the game so far",
+    "  look, help, quit",
+  ]
 }
 
 test "a game goes the same way with plans between its moves" with scenarios {
   moves = ["draw a5 e1 gap c3", "draw d3 c4", "pour a8", "pass", "quit"]
   plans = ["check", "check a1", "try k1 k6 gap k2", "try a1 z1", "cuts z1"]
-  scenarios.run(main.main, autostart: false, () => {
-    planned = replies(1, moves.flat_map(move => plans + [move]))
-    expect planned.chunks(plans.size + 1).map(turn => turn[plans.size]) == replies(1, moves)
-  })
+  planned = replies(1, moves.flat_map(move => plans + [move]))
+  expect planned.chunks(plans.size + 1).map(turn => turn[plans.size]) == replies(1, moves)
 }
