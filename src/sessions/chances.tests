@@ -26,99 +26,103 @@ test "a chance in the eighties takes an" with scenarios {
     """)
 }
 
+// The computer falls behind and takes a long shot, and the player then resigns while ahead.
+pub const long_shot_seed: u64 = 2727
+pub const long_shot_session = """
+  > draw i2 h1
+  You draw i2 to h1.
+  The computer pours at i1. It holds: +1.
+  It gave that a 53% chance of holding.
+  Nothing to pour.
+  > draw i3 f6
+  You draw i3 to f6.
+  The computer pours at i4. It holds: +6.
+  It gave that a 56% chance of holding.
+  Nothing to pour.
+  > draw g1 g1
+  You draw g1.
+  The computer draws d8 to d13.
+  Shapes: a8 for 18.
+  > pour a8
+  You pour at a8. It holds: +18.
+  The computer draws f8 to i11.
+  Shapes: e8 for 20, g8 for 6.
+  > pour e8
+  You pour at e8. It holds: +20.
+  The computer pours at g8. It holds: +6.
+  Nothing to pour.
+  > draw q5 q5 gap q5
+  You draw q5.
+  The computer draws v9 to v13.
+  Shapes: s9 for 15, w9 for 20.
+  > pass
+  You pass.
+  The computer draws y9 to z10.
+  Shapes: s9 for 15, w9 for 17, z9 for 1.
+  > pass
+  You pass.
+  The computer draws w12 to x13.
+  Shapes: s9 for 15, w9 for 14, z9 for 1, w13 for 1.
+  > draw q4 n1 gap q4
+  You draw q4 to n1.
+  The computer pours at w13. It holds: +1.
+  Shapes: o1 for 6, s9 for 15, w9 for 14, z9 for 1.
+  > draw z9 z9
+  You draw z9.
+  The computer draws a1 to e5.
+  Shapes: b1 for 20, o1 for 6, a2 for 15, s9 for 15, w9 for 14.
+  > pour a2
+  You pour at a2. It holds: +15.
+  The computer pours at b1. It holds: +20.
+  Shapes: o1 for 6, s9 for 15, w9 for 14.
+  > draw o3 o3 gap o3
+  You draw o3.
+  The computer draws t9 to s10.
+  Shapes: o1 for 6, s9 for 1, u9 for 12, w9 for 14.
+  > draw u9 s11
+  You draw u9 to s11.
+  The computer pours at s9. It seeps into t9, but holds: +1.
+  Shapes: o1 for 6, w9 for 14, u10 for 9.
+  > draw z11 z13
+  You draw z11 to z13.
+  The computer draws s2 to x7.
+  Shapes: o1 for 6, s3 for 15, w9 for 11, u10 for 9.
+  > pour w9
+  You pour at w9. It LEAKS through y9, v10, over 9 more pixels: -11.
+  The computer draws z2 to u7.
+  Shapes: o1 for 6, s1 for 20, s3 for 11, z3 for 11, v7 for 2.
+  > pass
+  You pass.
+  The computer pours at v7. It holds: +2.
+  Shapes: o1 for 6, s1 for 20, s3 for 11, z3 for 11.
+  > pass
+  You pass.
+  The computer pours at o1. It LEAKS through o3, q4, q5, over 23 more pixels: -6.
+  It gave that a 1% chance of holding.
+  Shapes: s1 for 20, s3 for 11, z3 for 11.
+  > quit
+  You resign.
+  THE FINAL PICTURE
+  The computer pours at i1. It holds: +1.
+  The computer pours at i4. It holds: +6.
+  You pour at a8. It holds: +18.
+  You pour at e8. It holds: +20.
+  The computer pours at g8. It holds: +6.
+  The computer pours at w13. It holds: +1.
+  You pour at a2. It holds: +15.
+  The computer pours at b1. It holds: +20.
+  The computer pours at s9. It seeps into t9, but holds: +1.
+  You pour at w9. It LEAKS through y9, v10, over 9 more pixels: -11.
+  The computer pours at v7. It holds: +2.
+  The computer pours at o1. It LEAKS through o3, q4, q5, over 23 more pixels: -6.
+  Your gaps: o3 (found), q4 (found), q5 (found).
+  Its gaps: s2 (hidden), x4 (hidden), t9 (found), y9 (found), v10 (found).
+  Final score: you 42, computer 31. You resigned, so the computer wins.
+  To play this canvas again, use --seed 2727.
+  """
+
 test "the longest shot is told as 1%" with scenarios {
-  expect_session(2727, """
-    > draw i2 h1
-    You draw i2 to h1.
-    The computer pours at i1. It holds: +1.
-    It gave that a 53% chance of holding.
-    Nothing to pour.
-    > draw i3 f6
-    You draw i3 to f6.
-    The computer pours at i4. It holds: +6.
-    It gave that a 56% chance of holding.
-    Nothing to pour.
-    > draw g1 g1
-    You draw g1.
-    The computer draws d8 to d13.
-    Shapes: a8 for 18.
-    > pour a8
-    You pour at a8. It holds: +18.
-    The computer draws f8 to i11.
-    Shapes: e8 for 20, g8 for 6.
-    > pour e8
-    You pour at e8. It holds: +20.
-    The computer pours at g8. It holds: +6.
-    Nothing to pour.
-    > draw q5 q5 gap q5
-    You draw q5.
-    The computer draws v9 to v13.
-    Shapes: s9 for 15, w9 for 20.
-    > pass
-    You pass.
-    The computer draws y9 to z10.
-    Shapes: s9 for 15, w9 for 17, z9 for 1.
-    > pass
-    You pass.
-    The computer draws w12 to x13.
-    Shapes: s9 for 15, w9 for 14, z9 for 1, w13 for 1.
-    > draw q4 n1 gap q4
-    You draw q4 to n1.
-    The computer pours at w13. It holds: +1.
-    Shapes: o1 for 6, s9 for 15, w9 for 14, z9 for 1.
-    > draw z9 z9
-    You draw z9.
-    The computer draws a1 to e5.
-    Shapes: b1 for 20, o1 for 6, a2 for 15, s9 for 15, w9 for 14.
-    > pour a2
-    You pour at a2. It holds: +15.
-    The computer pours at b1. It holds: +20.
-    Shapes: o1 for 6, s9 for 15, w9 for 14.
-    > draw o3 o3 gap o3
-    You draw o3.
-    The computer draws t9 to s10.
-    Shapes: o1 for 6, s9 for 1, u9 for 12, w9 for 14.
-    > draw u9 s11
-    You draw u9 to s11.
-    The computer pours at s9. It seeps into t9, but holds: +1.
-    Shapes: o1 for 6, w9 for 14, u10 for 9.
-    > draw z11 z13
-    You draw z11 to z13.
-    The computer draws s2 to x7.
-    Shapes: o1 for 6, s3 for 15, w9 for 11, u10 for 9.
-    > pour w9
-    You pour at w9. It LEAKS through y9, v10, over 9 more pixels: -11.
-    The computer draws z2 to u7.
-    Shapes: o1 for 6, s1 for 20, s3 for 11, z3 for 11, v7 for 2.
-    > pass
-    You pass.
-    The computer pours at v7. It holds: +2.
-    Shapes: o1 for 6, s1 for 20, s3 for 11, z3 for 11.
-    > pass
-    You pass.
-    The computer pours at o1. It LEAKS through o3, q4, q5, over 23 more pixels: -6.
-    It gave that a 1% chance of holding.
-    Shapes: s1 for 20, s3 for 11, z3 for 11.
-    > quit
-    You resign.
-    THE FINAL PICTURE
-    The computer pours at i1. It holds: +1.
-    The computer pours at i4. It holds: +6.
-    You pour at a8. It holds: +18.
-    You pour at e8. It holds: +20.
-    The computer pours at g8. It holds: +6.
-    The computer pours at w13. It holds: +1.
-    You pour at a2. It holds: +15.
-    The computer pours at b1. It holds: +20.
-    The computer pours at s9. It seeps into t9, but holds: +1.
-    You pour at w9. It LEAKS through y9, v10, over 9 more pixels: -11.
-    The computer pours at v7. It holds: +2.
-    The computer pours at o1. It LEAKS through o3, q4, q5, over 23 more pixels: -6.
-    Your gaps: o3 (found), q4 (found), q5 (found).
-    Its gaps: s2 (hidden), x4 (hidden), t9 (found), y9 (found), v10 (found).
-    Final score: you 42, computer 31. You resigned, so the computer wins.
-    To play this canvas again, use --seed 2727.
-    """)
+  expect_session(long_shot_seed, long_shot_session)
 }
 
 test "five traps in a row leave it no warier than it began" with scenarios {

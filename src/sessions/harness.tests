@@ -35,9 +35,13 @@ fn wording(reply: Str) -> List<Text> {
   lines.filter(line => line != "" and not line.starts_with("Score:"))
 }
 
+pub fn typed_in(session: Str) -> List<Str> {
+  session.lines().filter_map(line => line.strip_prefix("> "))
+}
+
 // `session` has each typed line after "> ", and then its reply without the picture or the score.
 pub fn expect_session(seed: u64, session: Str) {
-  typed = session.lines().filter_map(line => line.strip_prefix("> "))
+  typed = typed_in(session)
   var heard = List<Text>()
   for at, reply in replies(seed, typed)[..typed.size] {
     heard.push("> {typed[at]}")

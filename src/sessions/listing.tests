@@ -329,9 +329,3 @@ test "the computer's hidden gap isn't listed until paint finds it" with scenario
   expect heard[1] == "1. You draw a5 to e1, with a gap at c3.\n2. The computer draws d8 to d13.\n"
   expect heard[3].lines()[1] == "2. The computer draws d8 to d13, with a gap at d11."
 }
-
-test "a game goes the same way with the list between its moves" with scenarios {
-  moves = ["draw a5 e1 gap c3", "draw d3 c4", "pour a8", "pass", "quit"]
-  listed = replies(1, moves.flat_map(move => ["moves", move]))
-  expect listed.chunks(2).map(turn => turn[1]) == replies(1, moves)
-}

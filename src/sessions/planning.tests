@@ -445,9 +445,9 @@ test "the help shows the commands that use no turn" with scenarios {
   ]
 }
 
-test "a game goes the same way with plans between its moves" with scenarios {
+test "a game goes the same way with plans, or the list of moves, between its moves" with scenarios {
   moves = ["draw a5 e1 gap c3", "draw d3 c4", "pour a8", "pass", "quit"]
-  plans = ["check", "check a1", "try k1 k6 gap k2", "try a1 z1", "cuts z1"]
-  planned = replies(1, moves.flat_map(move => plans + [move]))
-  expect planned.chunks(plans.size + 1).map(turn => turn[plans.size]) == replies(1, moves)
+  asked = each("check\ncheck a1\ntry k1 k6 gap k2\ntry a1 z1\ncuts z1", "moves").lines()
+  heard = replies(1, moves.flat_map(move => asked + [move]))
+  expect heard.chunks(asked.size + 1).map(turn => turn[asked.size]) == replies(1, moves)
 }
