@@ -1,7 +1,8 @@
 // Sessions that show how a game ends, played through the real main.
 import server/scenarios
+import ../grid
 import ./chances { long_shot_seed, long_shot_session }
-import ./harness { expect_session, replies, typed_in }
+import ./harness { expect_session, replies, transcript, typed_in }
 
 test "a player who resigns while ahead is told why the computer wins" with scenarios {
   with_quit = typed_in(long_shot_session)
@@ -268,4 +269,21 @@ test "it plays on with a lead of exactly the shapes on offer, and passes with mo
     Final score: you 13, computer 44. The computer wins.
     To play this canvas again, use --seed 279.
     """)
+}
+
+test "a player with no strokes and no shapes passes without being asked" with scenarios {
+  var typed = ""
+  for pixel in 0..grid.width {
+    typed.add("draw {grid.name_of(pixel)} {grid.name_of(pixel)}\n")
+  }
+
+  for pixel in 0..grid.pixel_count { typed.add("pour {grid.name_of(pixel)}\n") }
+  expect transcript(1, typed)
+    .contains("You have no strokes left, and nothing to pour.\nYou pass.\n")
+}
+
+test "the end of the input resigns" with scenarios {
+  expect transcript(1, "").ends_with(
+    "Final score: you 0, computer 0. You resigned, so the computer wins.\nTo play this canvas again, use --seed 1.\n"
+  )
 }
