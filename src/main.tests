@@ -15,6 +15,7 @@ test "it answers each line as it's typed, in color on a terminal" with scenarios
 
 test "a seed has to be a number that isn't negative" with scenarios {
   with_game(() => {
-    expect run_command(each("--seed x", "--seed -1")).exit_code == 2
+    result = run_command(each("--seed x", "--seed -1"))
+    expect result.exit_code == 2 and result.stdout == "" and result.stderr.contains("--seed")
   })
 }

@@ -166,3 +166,38 @@ test "five traps in a row leave it no warier than it began" with scenarios {
     To play this canvas again, use --seed 85.
     """)
 }
+
+// The player has one gap left, and i1 could only leak through two.
+test "a shape that's safe only by counting gaps is told as 99%" with scenarios {
+  expect_session(3958, """
+    > draw o8 o13 gap o12 o10 o11 o13
+    You draw o8 to o13.
+    The computer pours at p8. It LEAKS through o10, o11, o12, o13, over 36 more pixels: -6.
+    It gave that a 47% chance of holding.
+    Nothing to pour.
+    > draw o1 j6
+    You draw o1 to j6.
+    The computer draws c9 to g13.
+    Shapes: a9 for 20, d9 for 10.
+    > draw y1 u5
+    You draw y1 to u5.
+    The computer pours at z1. It holds: +15.
+    It gave that a 59% chance of holding.
+    Shapes: a9 for 20, d9 for 10.
+    > draw n1 i6
+    You draw n1 to i6.
+    The computer pours at i1. It holds: +15.
+    It gave that a 99% chance of holding.
+    Shapes: a9 for 20, d9 for 10.
+    > quit
+    You resign.
+    THE FINAL PICTURE
+    The computer pours at p8. It LEAKS through o10, o11, o12, o13, over 36 more pixels: -6.
+    The computer pours at z1. It holds: +15.
+    The computer pours at i1. It holds: +15.
+    Your gaps: o10 (found), o11 (found), o12 (found), o13 (found).
+    Its gaps: c9 (hidden).
+    Final score: you 0, computer 24. You resigned, so the computer wins.
+    To play this canvas again, use --seed 3958.
+    """)
+}

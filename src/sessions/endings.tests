@@ -287,3 +287,136 @@ test "the end of the input resigns" with scenarios {
     "Final score: you 0, computer 0. You resigned, so the computer wins.\nTo play this canvas again, use --seed 1.\n"
   )
 }
+
+test "a player who's ahead after two passes wins" with scenarios {
+  expect_session(3051, """
+    > draw f1 a6
+    You draw f1 to a6.
+    The computer pours at a1. It holds: +15.
+    It gave that a 46% chance of holding.
+    Nothing to pour.
+    > draw z2 u7 gap u7
+    You draw z2 to u7.
+    The computer pours at z3. It LEAKS through u7, over 42 more pixels: -15.
+    It gave that a 62% chance of holding.
+    Nothing to pour.
+    > draw d8 d13
+    You draw d8 to d13.
+    The computer draws f2 to g2.
+    Shapes: g1 for 1, e3 for 18, a8 for 18, e8 for 18.
+    > pour a8
+    You pour at a8. It holds: +18.
+    The computer pours at e3. It holds: +18.
+    Shapes: g1 for 1, e8 for 18.
+    > pour e8
+    You pour at e8. It holds: +18.
+    The computer pours at g1. It holds: +1.
+    Nothing to pour.
+    > draw l7 p11 gap m8
+    You draw l7 to p11.
+    The computer pours at m7. It LEAKS through m8, over 41 more pixels: -10.
+    It gave that a 61% chance of holding.
+    Nothing to pour.
+    > draw t9 t13 gap t9
+    You draw t9 to t13.
+    The computer pours at r9. It LEAKS through t9, over 30 more pixels: -10.
+    It gave that a 53% chance of holding.
+    Nothing to pour.
+    > draw n1 p3 gap p3
+    You draw n1 to p3.
+    The computer pours at o1. It LEAKS through p3, over 34 more pixels: -3.
+    It gave that a 50% chance of holding.
+    Nothing to pour.
+    > pass
+    You pass.
+    The computer passes.
+    THE FINAL PICTURE
+    The computer pours at a1. It holds: +15.
+    The computer pours at z3. It LEAKS through u7, over 42 more pixels: -15.
+    You pour at a8. It holds: +18.
+    The computer pours at e3. It holds: +18.
+    You pour at e8. It holds: +18.
+    The computer pours at g1. It holds: +1.
+    The computer pours at m7. It LEAKS through m8, over 41 more pixels: -10.
+    The computer pours at r9. It LEAKS through t9, over 30 more pixels: -10.
+    The computer pours at o1. It LEAKS through p3, over 34 more pixels: -3.
+    Your gaps: p3 (found), u7 (found), m8 (found), t9 (found).
+    Its gaps: none.
+    Final score: you 36, computer -4. You win!
+    To play this canvas again, use --seed 3051.
+    """)
+}
+
+test "equal scores are a tie" with scenarios {
+  expect_session(3474, """
+    > draw w1 s5 gap u3
+    You draw w1 to s5.
+    The computer pours at s1. It LEAKS through u3, over 25 more pixels: -10.
+    It gave that a 47% chance of holding.
+    Nothing to pour.
+    > draw a3 e7 gap a3
+    You draw a3 to e7.
+    The computer pours at a4. It LEAKS through a3, over 34 more pixels: -10.
+    It gave that a 44% chance of holding.
+    Nothing to pour.
+    > draw i9 i13 gap i11
+    You draw i9 to i13.
+    The computer draws a9 to e13.
+    Shapes: b9 for 20, a10 for 10.
+    > draw x7 s12 gap t11
+    You draw x7 to s12.
+    The computer pours at a10. It holds: +10.
+    Shapes: s7 for 15, b9 for 20.
+    > pour b9
+    You pour at b9. It holds: +20.
+    The computer draws q2 to l7.
+    Shapes: q3 for 15, s7 for 15.
+    > draw w9 z9 gap z9
+    You draw w9 to z9.
+    The computer pours at y7. It LEAKS through z9, t11, over 41 more pixels: -5.
+    It gave that a 36% chance of holding.
+    Shapes: q3 for 15.
+    > pass
+    You pass.
+    The computer draws i2 to l5.
+    Shapes: i3 for 13, q3 for 15.
+    > draw o9 q11
+    You draw o9 to q11.
+    The computer pours at i3. It holds: +13.
+    Shapes: q3 for 15, p9 for 3.
+    > pour p9
+    You pour at p9. It holds: +3.
+    The computer draws k3 to o3.
+    Shapes: i1 for 16, q3 for 15, l4 for 4.
+    > pass
+    You pass.
+    The computer draws l9 to l13.
+    Shapes: i1 for 16, q3 for 15, l4 for 4, j9 for 10, m9 for 19.
+    > pour i1
+    You pour at i1. It LEAKS through l3, o4, over 19 more pixels: -16.
+    The computer pours at m9. It holds: +19.
+    Shapes: j9 for 10.
+    > pour j9
+    You pour at j9. It seeps into i11, but holds: +10.
+    The computer passes.
+    Nothing to pour.
+    If you pass now, the game ends.
+    > pass
+    You pass.
+    THE FINAL PICTURE
+    The computer pours at s1. It LEAKS through u3, over 25 more pixels: -10.
+    The computer pours at a4. It LEAKS through a3, over 34 more pixels: -10.
+    The computer pours at a10. It holds: +10.
+    You pour at b9. It holds: +20.
+    The computer pours at y7. It LEAKS through z9, t11, over 41 more pixels: -5.
+    The computer pours at i3. It holds: +13.
+    You pour at p9. It holds: +3.
+    You pour at i1. It LEAKS through l3, o4, over 19 more pixels: -16.
+    The computer pours at m9. It holds: +19.
+    You pour at j9. It seeps into i11, but holds: +10.
+    Your gaps: a3 (found), u3 (found), z9 (found), i11 (found), t11 (found).
+    Its gaps: l3 (found), o4 (found).
+    Final score: you 17, computer 17. It's a tie.
+    To play this canvas again, use --seed 3474.
+    """)
+}

@@ -36,7 +36,7 @@ fn wording(reply: Str) -> List<Text> {
 }
 
 pub fn typed_in(session: Str) -> List<Str> {
-  session.lines().filter_map(line => line.strip_prefix("> "))
+  session.lines().filter_map(line => line.strip_prefix(">")?.trim_start())
 }
 
 // `session` has each typed line after "> ", and then its reply without the picture or the score.
@@ -44,7 +44,7 @@ pub fn expect_session(seed: u64, session: Str) {
   typed = typed_in(session)
   var heard = List<Text>()
   for at, reply in replies(seed, typed)[..typed.size] {
-    heard.push("> {typed[at]}")
+    heard.push("> {typed[at]}".trim_end())
     heard.append(wording(reply))
   }
 
