@@ -1,6 +1,7 @@
 // Compares the replies to check, try and cuts with a plain model's, over random games. The model
 // pours into one set of gaps after another.
 import random
+import ./areas { Area }
 import ./dialogue
 import ./game { Game, Move }
 import ./screens { Screen }
@@ -9,20 +10,18 @@ type Cell = blank | wall | own_gap | doubtful
 type Model { cells: List<Cell>, unfound: Int }
 type ModelCut { rank: (Int, Int, Int, Int, Int), shape: List<Int>, text: Text }
 
-// Games are played in one small panel, so that the strokes often meet.
-const panel_width = 7
-const panel_height = 5
+const panel = Area { width: 7, height: 5 }
 
-const panel: List<Int> =
-  List.filled_by(panel_width * panel_height, at => at / panel_width * 26 + at % panel_width)
+const panel_pixels: List<Int> =
+  List.filled_by(panel.width * panel.height, at => at / panel.width * 26 + at % panel.width)
 
 fn beside(at: Int) -> List<Int> {
-  [at - 26, at - 1, at + 1, at + 26].filter(next => next >= 0 and next % 26 < panel_width)
+  [at - 26, at - 1, at + 1, at + 26].filter(next => next >= 0 and next % 26 < panel.width)
 }
 
 fn Model.new(seen: Canvas) -> Model {
-  var cells = List.filled(26 * (panel_height + 1), Cell.wall), unfound = 5
-  for at in panel {
+  var cells = List.filled(26 * (panel.height + 1), Cell.wall), unfound = 5
+  for at in panel_pixels {
     match seen.ground[at] {
       :blank if seen.paint[at] is none => cells[at] = :blank
       :gap(:player) => cells[at] = :own_gap
@@ -50,7 +49,7 @@ fn spread(start: Int, is_open: fn(Int) -> Bool) -> List<Int> {
 
 fn Model.regions(self) -> List<List<Int>> {
   var found = List<List<Int>>()
-  for at in panel {
+  for at in panel_pixels {
     if @cells[at] is :blank and not found.any(region => region.has(at)) {
       found.push(spread(at, next => @cells[next] is :blank))
     }
@@ -87,7 +86,7 @@ fn Model.verdict(self, shape: [Int]) -> Text {
 
     sets = larger.keys()
     leaky = sets.filter(gaps => @leaks(shape, gaps))
-    among = panel.filter(at => leaky.any(gaps => gaps.has(at)))
+    among = panel_pixels.filter(at => leaky.any(gaps => gaps.has(at)))
     if not leaky.is_empty() {
       return "at risk from {size} {if size == 1 { "gap" } else { "gaps" }}, among {names(among)}"
     }
@@ -115,8 +114,8 @@ fn Model.after(self, line: [Pixel], gaps: [Pixel]) -> Model {
 fn Model.cuts(self) -> List<ModelCut> {
   safe_now = @regions().filter(region => @verdict(region) == "safe")
   var found = List<ModelCut>()
-  for from in panel {
-    for to in panel.filter(at => at >= from) {
+  for from in panel_pixels {
+    for to in panel_pixels.filter(at => at >= from) {
       drawn = Stroke(from, to) catch _ { continue }
       if drawn.pixels.any(at => @cells[at] is not :blank) { continue }
       after = @after(drawn.pixels, [])
@@ -145,20 +144,16 @@ fn cut_lines(chosen: [ModelCut]) -> Text {
   if chosen.is_empty() { "No cuts." } else { "{chosen.map(cut => cut.text).join("\n")}\n{warning}" }
 }
 
-fn any_pixel(edit rng: random.Rng) -> Int { panel[rng.below(panel.size)] }
-
-fn any_drawing(edit rng: random.Rng) -> Move {
-  loop {
-    drawn = Stroke(any_pixel(edit rng), any_pixel(edit rng)) catch _ { continue }
-    return :draw(drawn, rng.sample(drawn.pixels, rng.below(3)))
-  }
-}
-
 // Returns a random game as it stood at each of the player's turns.
 fn positions(edit rng: random.Rng) -> List<Game> {
-  var game = Game(Canvas(grid.mask_where(at => not panel.has(at)))), found = List<Game>()
+  var game = panel.as_only_panel(), found = List<Game>()
   for _ in 0..60 {
-    move: Move = if rng.chance(0.08) { :pour(any_pixel(edit rng)) } else { any_drawing(edit rng) }
+    move: Move = if rng.chance(0.08) {
+      :pour(panel.any_pixel(edit rng))
+    } else {
+      panel.any_drawing(gap_count: rng.below(3), edit rng)
+    }
+
     _ = game.play(move) catch _ { continue }
     if game.is_turn_of(:player) { found.push(game) }
   }
@@ -180,7 +175,7 @@ test "check matches the model, and a pour bears it out" (seed: u32) {
     model = Model(game.view(:player).canvas)
     expect reply(game, "check") == model.lines(region => region.size <= 20)
 
-    at = any_pixel(edit rng)
+    at = panel.any_pixel(edit rng)
     checked = reply(game, "check {name_of(at)}")
     poured = game.after(:pour(at)) catch refusal {
       expect checked == refusal.message()
@@ -197,7 +192,8 @@ test "try matches the model, or is refused as draw is" (seed: u32) {
   set_time_limit(120s)
   var rng = random.new(seed)
   for game in positions(edit rng) {
-    :draw(drawn, gaps) = any_drawing(edit rng) else panic("it's a drawing")
+    :draw(drawn, gaps) =
+      panel.any_drawing(gap_count: rng.below(3), edit rng) else panic("it's a drawing")
     (from, to) = drawn.ends()
     gap_words = if gaps.is_empty() { "" } else { "gap {gaps.map(name_of).join(" ")}" }
     tried = reply(game, "try {name_of(from)} {name_of(to)} {gap_words}")

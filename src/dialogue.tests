@@ -1,10 +1,10 @@
 import random
+import ./areas { corner }
 import ./canvas { Canvas }
 import ./grid { name_of }
 import ./helpers { draw, game_after, pour }
 import ./limits
 import ./screens { Screen }
-import ./stroke { Stroke }
 
 test "a pour that the computer wasn't sure of is told with its chance" {
   told = List.filled_by(20, seed => {
@@ -40,23 +40,14 @@ test "the computer doesn't hand back a turn in a game that it has won" {
   expect game.history.leader() == :computer
 }
 
-// Moves stay in one corner, so that they often meet.
-fn corner_pixel(edit rng: random.Rng) -> Int { rng.below(7) * grid.width + rng.below(9) }
-
-fn corner_stroke(edit rng: random.Rng) -> Stroke {
-  loop {
-    return Stroke(corner_pixel(edit rng), corner_pixel(edit rng)) catch _ { continue }
-  }
-}
-
 // Returns a line for the player to type, which is often a mistake.
 fn any_line(edit rng: random.Rng) -> Text {
-  first = name_of(corner_pixel(edit rng))
-  second = name_of(corner_pixel(edit rng))
+  first = name_of(corner.any_pixel(edit rng))
+  second = name_of(corner.any_pixel(edit rng))
   match rng.below(15) {
     0..=3 => "draw {first} {second}"
     4..=6 => "draw {first} {second} gap {first}"
-    7 => "draw {first} {second} gap {name_of(corner_pixel(edit rng))}"
+    7 => "draw {first} {second} gap {name_of(corner.any_pixel(edit rng))}"
     8..=10 => "pour {first}"
     11 => "try {first} {second} gap {first}"
     12 => if rng.chance(0.5) { "check" } else { "check {first}" }
@@ -69,7 +60,7 @@ fn any_line(edit rng: random.Rng) -> Text {
 // or nothing if there was no room.
 fn draw_in_both(edit games: [Game; 2], edit rng: random.Rng) -> List<Text> {
   seen = games[0].view(:computer)
-  drawn = corner_stroke(edit rng)
+  drawn = corner.any_stroke(edit rng)
   if not drawn.pixels.all(pixel => seen.canvas.is_free(pixel)) { return [] }
   var told = List<Text>()
   for edit game in games {

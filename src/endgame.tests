@@ -1,46 +1,28 @@
 // Random endgames in which the player has no strokes left, with leads on both sides of the total on
 // offer.
 import random
-import ./canvas { Canvas }
+import ./areas { Area }
 import ./computer
 import ./game { Game, Move }
 import ./grid
-import ./stroke { Stroke }
 import ./suspicion { is_sure }
 
-// Games are played in one small panel, so that the strokes often meet.
-const panel_width = 12
-const panel_height = 6
-
-fn any_pixel(edit rng: random.Rng) -> Int {
-  rng.below(panel_height) * grid.width + rng.below(panel_width)
-}
-
-fn any_drawing(edit rng: random.Rng) -> Move {
-  loop {
-    drawn = Stroke(any_pixel(edit rng), any_pixel(edit rng)) catch _ { continue }
-    return :draw(drawn, rng.sample(drawn.pixels, if rng.chance(0.2) { 1 } else { 0 }))
-  }
-}
+const panel = Area { width: 12, height: 6 }
 
 // Returns a random game as it stood at each of the computer's turns, after the player's last
 // stroke.
 fn endgames(seed: Int) -> List<Game> {
-  var rng = random.new(u64(seed)), found = List<Game>()
-  var game = Game(
-    Canvas(
-      grid.mask_where(at => grid.column_of(at) >= panel_width or grid.row_of(at) >= panel_height)
-    )
-  )
+  var rng = random.new(u64(seed)), game = panel.as_only_panel(), found = List<Game>()
   for _ in 0..200 {
     // The computer pours more than the player does, so it often leads and has strokes left.
     is_pour = rng.chance(if game.is_turn_of(:computer) { 0.3 } else { 0.02 })
-    _ = game.play(
-      if is_pour { :pour(any_pixel(edit rng)) } else { any_drawing(edit rng) }
-    ) catch _ {
-      continue
+    move: Move = if is_pour {
+      :pour(panel.any_pixel(edit rng))
+    } else {
+      panel.any_drawing(gap_count: if rng.chance(0.2) { 1 } else { 0 }, edit rng)
     }
 
+    _ = game.play(move) catch _ { continue }
     if game.is_turn_of(:computer) and game.history.strokes_left(:player) == 0 { found.push(game) }
   }
 

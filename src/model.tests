@@ -1,6 +1,7 @@
 // Compares the referee, the list of moves and the ending with a plain model of the rules, over
 // random games.
 import random
+import ./areas { corner }
 import ./canvas { Canvas }
 import ./dialogue
 import ./game { Game, Move }
@@ -156,9 +157,6 @@ fn expect_ending(game: Game, model: Model) {
 
 fn place_of(pixel: Int) -> (Int, Int) { (pixel % 26, pixel / 26) }
 
-// Moves stay in one corner, so that they often meet.
-fn corner_pixel(edit rng: random.Rng) -> Int { rng.below(7) * 26 + rng.below(9) }
-
 test "random games match the model" (seed: u32) {
   var rng = random.new(seed), side = 0
   start = Canvas.with_panels(edit rng)
@@ -168,12 +166,12 @@ test "random games match the model" (seed: u32) {
   }
 
   for _ in 0..200 {
-    at = corner_pixel(edit rng)
+    at = corner.any_pixel(edit rng)
     var move: Move = :pour(at), is_allowed = false
     if rng.chance(0.1) {
       is_allowed = model.pour(side, place_of(at))
     } else {
-      drawn = Stroke(at, corner_pixel(edit rng)) catch _ { continue }
+      drawn = Stroke(at, corner.any_pixel(edit rng)) catch _ { continue }
       gaps = rng.sample(drawn.pixels, rng.below(3))
       move = :draw(drawn, gaps)
       is_allowed = model.draw(side, drawn.pixels.map(place_of), gaps.map(place_of))
