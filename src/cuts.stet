@@ -1,10 +1,11 @@
 // Finds the solid strokes that would give the player a new safe shape.
 import ./canvas { Canvas }
+import ./doubt { always_holds, could_be }
 import ./flood { flood }
 import ./game { Game }
 import ./grid { Mask, Pixel, pixel_count }
 import ./stroke { Stroke }
-import ./verdict { always_holds, is_safe }
+import ./verdict { is_safe }
 
 part proofs/cuts
 
@@ -18,7 +19,7 @@ pub spec fn keeps_promise(seen: Canvas, cut: Cut) -> Bool {
   opaque
   seen.can_draw(cut.drawn, []) and every after: Canvas {
     if has_solid_stroke(seen, cut.drawn, after) {
-      after.is_shape(cut.shape) and always_holds(after, cut.shape[0])
+      after.is_shape(cut.shape) and always_holds(after, :player, cut.shape[0])
     }
   }
 }

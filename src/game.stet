@@ -204,18 +204,6 @@ pub spec fn View.is_to_move(self) -> Bool {
   @history.next_side() == @side and not @history.is_over() and @canvas.gaps_left(@side) >= 0
 }
 
-// A pour at `at` holds on every canvas that would look like this one.
-pub spec fn View.cannot_leak(self, at: Pixel) -> Bool {
-  opaque
-  every real: Canvas {
-    if @could_be(real) { real.would_hold(at) }
-  }
-}
-
-pub spec fn View.could_be(self, real: Canvas) -> Bool {
-  real.seen_by(@side) == @canvas and real.gaps_left(@side.other()) >= 0
-}
-
 pub spec fn Game.allows(self, move: Move) -> Bool { is_legal(@canvas, @history, move) }
 
 pub fn Game.is_turn_of(self, side: Side) -> Bool {

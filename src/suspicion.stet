@@ -2,6 +2,7 @@
 // most in those that explain the shapes which that side has left unpoured.
 import random
 import ./canvas { Canvas, holds }
+import ./doubt { always_holds, could_be, is_doubtful }
 import ./flood { connected, flood, regions }
 import ./game { View }
 import ./grid { Mask, Pixel, pixel_count }
@@ -93,7 +94,7 @@ fn suspects(view: View) -> List<(Pixel, F64)> {
     stroke_chance = if has_known_gap { rate / 4.0 } else { rate }
     chance = 1.0 - (1.0 - stroke_chance).pow(1.0 / F64(drawn.pixels.size))
     for pixel in drawn.pixels {
-      if seen.ground[pixel] is :ink(_) and seen.may_be_gap(pixel) { found.push((pixel, chance)) }
+      if is_doubtful(seen, view.side, pixel) { found.push((pixel, chance)) }
     }
   }
 
@@ -103,32 +104,36 @@ fn suspects(view: View) -> List<(Pixel, F64)> {
 // Returns the pixels that would be open if the other side had a gap wherever it might have one.
 fn worst_case(view: View) -> Mask {
   seen = view.canvas
-  rival = view.side.other()
   open = seen.open_pixels()
-  has_unfound = seen.gaps_left(rival) > 0
-  grid.mask_where(
-    pixel => open[pixel]
-      or (has_unfound and seen.ground[pixel] == :ink(rival) and seen.may_be_gap(pixel))
-  )
+  has_unfound = seen.gaps_left(view.side.other()) > 0
+  grid.mask_where(pixel => open[pixel] or (has_unfound and is_doubtful(seen, view.side, pixel)))
 }
 
-// Whether the shape holds wherever the other side's hidden gaps lie. It takes no samples.
+// Whether the shape would hold even if every doubtful pixel were a gap. It takes no samples.
+//
+// This has to differ from verdict.is_safe, which counts the gaps that a leak would take. Behind a
+// double wall, with one gap still to be found, a shape is safe but the computer isn't sure of it.
+// So it states a chance of 99%, where by that rule it would state none.
 pub fn is_sure(view: View, shape: [Pixel]) -> Bool {
-  claim if result and view.canvas.is_shape(shape) { view.cannot_leak(shape[0]) }
+  claim if result and view.canvas.is_shape(shape) { always_holds(view.canvas, view.side, shape[0]) }
 
   open = worst_case(view)
   reached = flood(open, shape[0])
   prove every real: Canvas, pixel: Pixel {
-    if view.could_be(real) and connected(real.open_pixels(), shape[0], pixel) { reached.has(pixel) }
+    if could_be(view.canvas, view.side, real) and connected(real.open_pixels(), shape[0], pixel) {
+      reached.has(pixel)
+    }
   } by {
-    covers_the_truth(view, real)
+    doubt.gaps_are_doubted(view.canvas, view.side, real)
 
     // Real paint has no open pixel that the worst case lacks, so it goes no further.
     flood.stays_within(real.open_pixels(), shape[0], wet => connected(open, shape[0], wet))
   }
 
   prove every real: Canvas {
-    if view.could_be(real) { identical(real.blank_pixels(), view.canvas.blank_pixels()) }
+    if could_be(view.canvas, view.side, real) {
+      identical(real.blank_pixels(), view.canvas.blank_pixels())
+    }
   }
 
   holds(view.canvas.blank_pixels(), shape, reached)
@@ -179,13 +184,4 @@ pub fn Suspicion.hold_chance(self, shape: [Pixel]) -> F64 {
 // Returns the chance that none of these pixels is a gap.
 pub fn Suspicion.solid_chance(self, spots: [Pixel]) -> F64 {
   @chance_that(open => spots.all(spot => not open[spot]))
-}
-
-proof fn covers_the_truth(view: View, real: Canvas) {
-  require view.could_be(real)
-  claim every pixel: Pixel {
-    if real.open_pixels()[pixel] { worst_case(view)[pixel] }
-  } by {
-    canvas.hidden_gap_is_unaccounted_for(real, pixel, view.side)
-  }
 }

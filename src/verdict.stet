@@ -1,6 +1,7 @@
 // Judges whether a shape would hold, over every way that the computer's undiscovered gaps could
 // lie. `seen` is always the canvas as the player sees it.
 import ./canvas { Canvas, holds, is_hidden_from }
+import ./doubt { always_holds, could_be, is_doubtful, never_holds }
 import ./flood { connected, flood }
 import ./game { Game }
 import ./grid { Mask, Pixel, pixel_count, share_edge }
@@ -9,29 +10,6 @@ part proofs/verdict
 
 // The pixels are in reading order.
 pub type Verdict = safe | leaks(through: List<Pixel>) | at_risk(gap_count: Int, among: List<Pixel>)
-
-// The player would see `real` as `seen`, and the computer has kept to its limit on gaps.
-pub spec fn could_be(seen: Canvas, real: Canvas) -> Bool {
-  real.seen_by(:player) == seen and real.gaps_left(:computer) >= 0
-}
-
-pub spec fn always_holds(seen: Canvas, at: Pixel) -> Bool {
-  opaque
-  every real: Canvas {
-    if could_be(seen, real) { real.would_hold(at) }
-  }
-}
-
-pub spec fn never_holds(seen: Canvas, at: Pixel) -> Bool {
-  opaque
-  every real: Canvas {
-    if could_be(seen, real) { not real.would_hold(at) }
-  }
-}
-
-fn is_doubtful(seen: Canvas, pixel: Pixel) -> Bool {
-  seen.ground[pixel] == :ink(:computer) and seen.may_be_gap(pixel)
-}
 
 // Returns `open` with the doubtful ink that shares an edge with `reached`.
 fn widened(seen: Canvas, open: Mask, reached: [Pixel]) -> Mask {
@@ -44,10 +22,10 @@ fn widened(seen: Canvas, open: Mask, reached: [Pixel]) -> Mask {
       // The walls around the pixels that are done have been opened already.
       invariant is_widened(seen, open, reached[..done], wider)
       invariant every i in 0..at {
-        if around[i] is some(wall) and is_doubtful(seen, wall) { wider[wall] }
+        if around[i] is some(wall) and is_doubtful(seen, :player, wall) { wider[wall] }
       }
 
-      if neighbor is some(wall) and is_doubtful(seen, wall) { wider[wall] = true }
+      if neighbor is some(wall) and is_doubtful(seen, :player, wall) { wider[wall] = true }
     }
   }
 
@@ -59,8 +37,8 @@ fn widened(seen: Canvas, open: Mask, reached: [Pixel]) -> Mask {
 // in every direction at once.
 fn fewest_gaps(seen: Canvas, known_open: Mask, shape: [Pixel]) -> Int? {
   spec is_pour = seen.is_shape(shape) and identical(known_open, seen.open_pixels())
-  claim if is_pour and result is none { always_holds(seen, shape[0]) }
-  claim if is_pour and result is some(count) and count <= 0 { never_holds(seen, shape[0]) }
+  claim if is_pour and result is none { always_holds(seen, :player, shape[0]) }
+  claim if is_pour and result is some(count) and count <= 0 { never_holds(seen, :player, shape[0]) }
 
   blank = seen.blank_pixels()
   var open = known_open
@@ -93,7 +71,7 @@ fn fewest_gaps(seen: Canvas, known_open: Mask, shape: [Pixel]) -> Int? {
 fn weakest_pixels(seen: Canvas, shape: [Pixel], gap_count: Int) -> List<Pixel> {
   var found = List<Pixel>()
   for pixel in 0..pixel_count {
-    if not is_doubtful(seen, pixel) { continue }
+    if not is_doubtful(seen, :player, pixel) { continue }
     var open = seen.open_pixels()
     open[pixel] = true
     if fewest_gaps(seen, open, shape) == gap_count - 1 { found.push(pixel) }
@@ -102,15 +80,17 @@ fn weakest_pixels(seen: Canvas, shape: [Pixel], gap_count: Int) -> List<Pixel> {
   found
 }
 
+// Whether a leak would take more gaps than the computer can still have hidden. suspicion.is_sure
+// doesn't count them, and its comment says why the two have to differ.
 pub fn is_safe(seen: Canvas, shape: [Pixel]) -> Bool {
-  claim if result and seen.is_shape(shape) { always_holds(seen, shape[0]) }
+  claim if result and seen.is_shape(shape) { always_holds(seen, :player, shape[0]) }
 
   fewest_gaps(seen, seen.open_pixels(), shape) is none
 }
 
 pub fn judge(seen: Canvas, shape: [Pixel]) -> Verdict {
-  claim if result is :safe and seen.is_shape(shape) { always_holds(seen, shape[0]) }
-  claim if result is :leaks(_) and seen.is_shape(shape) { never_holds(seen, shape[0]) }
+  claim if result is :safe and seen.is_shape(shape) { always_holds(seen, :player, shape[0]) }
+  claim if result is :leaks(_) and seen.is_shape(shape) { never_holds(seen, :player, shape[0]) }
 
   open = seen.open_pixels()
   gap_count = fewest_gaps(seen, open, shape) else return :safe

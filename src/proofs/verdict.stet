@@ -15,7 +15,7 @@ pub proof fn pour_bears_it_out(game: Game, shape: [Pixel], at: Pixel) {
 
   real = game.real_canvas()
   canvas.looks_alike(real, :player)
-  prove could_be(seen, real)
+  prove could_be(seen, :player, real)
   canvas.pours_alike(real, shape, at)
 }
 
@@ -25,7 +25,7 @@ spec fn is_widened(seen: Canvas, open: Mask, reached: [Pixel], wider: Mask) -> B
     if open[pixel] { wider[pixel] }
   })
     and every pixel in reached, wall: Pixel {
-      if share_edge(pixel, wall) and is_doubtful(seen, wall) { wider[wall] }
+      if share_edge(pixel, wall) and is_doubtful(seen, :player, wall) { wider[wall] }
     }
 }
 
@@ -36,7 +36,7 @@ spec fn hidden_count(real: Canvas, among: Mask) -> Int {
 // A pour at `at` can leak only if at least `count` of the pixels in `open` are hidden gaps.
 spec fn leak_needs(seen: Canvas, at: Pixel, open: Mask, count: Int) -> Bool {
   every real: Canvas {
-    if could_be(seen, real) { real.would_hold(at) or hidden_count(real, open) >= count }
+    if could_be(seen, :player, real) { real.would_hold(at) or hidden_count(real, open) >= count }
   }
 }
 
@@ -57,13 +57,13 @@ proof fn leak_needs_another(
   require every pixel: Pixel { reached.has(pixel) == connected(open, shape[0], pixel) }
   require holds(seen.blank_pixels(), shape, reached), is_widened(seen, open, reached, wider)
   claim every real: Canvas {
-    if could_be(seen, real) {
+    if could_be(seen, :player, real) {
       real.would_hold(shape[0]) or hidden_count(real, wider) > hidden_count(real, open)
     }
   } by {
     canvas.looks_alike(real, :player)
     flood.spreads(open, shape[0])
-    gaps_are_doubted(seen, real)
+    doubt.gaps_are_doubted(seen, :player, real)
     if every pixel: Pixel {
       if wider[pixel] and is_hidden_from(real, pixel, :player) { open[pixel] }
     } {
@@ -76,26 +76,17 @@ proof fn leak_needs_another(
   claim leak_needs(seen, shape[0], wider, count + 1)
 }
 
-proof fn gaps_are_doubted(seen: Canvas, real: Canvas) {
-  require could_be(seen, real)
-  claim every pixel: Pixel {
-    if real.open_pixels()[pixel] and not seen.open_pixels()[pixel] {
-      is_hidden_from(real, pixel, :player) and is_doubtful(seen, pixel)
-    }
-  }
-}
-
 // No more gaps are hidden than the player has yet to find.
 proof fn hidden_gaps_are_few(seen: Canvas, among: Mask) {
   claim every real: Canvas {
-    if could_be(seen, real) { hidden_count(real, among) <= seen.gaps_left(:computer) }
+    if could_be(seen, :player, real) { hidden_count(real, among) <= seen.gaps_left(:computer) }
   } by {
     gaps_are_found_or_hidden(seen, real, among, pixel_count)
   }
 }
 
 proof fn gaps_are_found_or_hidden(seen: Canvas, real: Canvas, among: Mask, end: Int) {
-  require could_be(seen, real), 0 <= end <= pixel_count
+  require could_be(seen, :player, real), 0 <= end <= pixel_count
   claim seen.ground[..end].count(ground => ground == :gap(:computer))
       + range_list(0, end).count(pixel => among[pixel] and is_hidden_from(real, pixel, :player))
     <= real.ground[..end].count(ground => ground == :gap(:computer))
@@ -105,10 +96,10 @@ proof fn gaps_are_found_or_hidden(seen: Canvas, real: Canvas, among: Mask, end: 
 
 proof fn more_gaps_mend_no_leak(seen: Canvas, shape: [Pixel]) {
   require seen.is_shape(shape), not seen.would_hold(shape[0])
-  claim never_holds(seen, shape[0])
+  claim never_holds(seen, :player, shape[0])
 
   prove every real: Canvas {
-    if could_be(seen, real) { not real.would_hold(shape[0]) }
+    if could_be(seen, :player, real) { not real.would_hold(shape[0]) }
   } by {
     canvas.looks_alike(real, :player)
     flood.spreads(real.open_pixels(), shape[0])

@@ -167,7 +167,8 @@ test "five traps in a row leave it no warier than it began" with scenarios {
     """)
 }
 
-// The player has one gap left, and i1 could only leak through two.
+// The player has one gap left, and i1 could only leak through two. This is where suspicion.is_sure
+// differs from verdict.is_safe.
 test "a shape that's safe only by counting gaps is told as 99%" with scenarios {
   expect_session(3958, """
     > draw o8 o13 gap o12 o10 o11 o13
