@@ -3,11 +3,9 @@
 import ./advice
 import ./canvas { Canvas }
 import ./command { Typo }
-import ./computer
+import ./computer { is_out_of_reach }
 import ./flood { connected }
-import ./game {
-  Game, Move, differ_only_in_secrets, is_out_of_reach, views_keep_secrets, view_decides_legality,
-}
+import ./game { Game, Move, differ_only_in_secrets, views_keep_secrets, view_decides_legality }
 import ./grid { Pixel }
 import ./history { Turn }
 import ./refusal { Refusal }
@@ -91,7 +89,7 @@ pub fn computer_turn(edit game: Game, seed: u64) -> Text {
 
   // If it's ahead when the player passes, it takes the win.
   // proofs/lead shows that it also wins once its lead is out of the player's reach.
-  claim if (old game).history.can_win_by_passing(:computer) {
+  claim if (old game).history.is_one_pass_from_winning(:computer) {
     game.history.is_over() and game.history.leader() == :computer
   }
 

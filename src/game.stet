@@ -45,12 +45,6 @@ pub spec fn is_legal(canvas: Canvas, history: History, move: Move) -> Bool {
   }
 }
 
-// The other side can't draw, and would still be behind if it won every shape on offer.
-pub spec fn is_out_of_reach(canvas: Canvas, history: History, side: Side) -> Bool {
-  history.strokes_left(side.other()) == 0
-    and history.score(side) > history.score(side.other()) + canvas.pourable_count()
-}
-
 // Makes a move for the side whose turn it is.
 pub fn Game.play(edit self, move: Move) -> Turn {
   spec before = (old self).canvas

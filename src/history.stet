@@ -64,6 +64,6 @@ pub fn History.leader(self) -> Side? {
   if lead > 0 { :player } else if lead < 0 { :computer } else { none }
 }
 
-pub spec fn History.can_win_by_passing(self, side: Side) -> Bool {
+pub spec fn History.is_one_pass_from_winning(self, side: Side) -> Bool {
   @ends_in_pass() and @score(side) > @score(side.other())
 }

@@ -1,18 +1,15 @@
 // Shows that the computer wins every game in which its lead is out of the player's reach.
 part of dialogue
 
-spec fn has_safe_lead(game: Game) -> Bool {
-  is_out_of_reach(game.real_canvas(), game.history, :computer)
-}
-
 // Nothing calls this. It plays on as main does, with any gaps and any lines that the player types.
-pub fn wins_from_a_safe_lead(
+pub fn wins_once_out_of_reach(
   edit game: Game,
   lines: [Str],
   seed: u64,
   has_color: Bool,
 ) -> ProofOnly<Bool> {
-  proved require game.is_turn_of(:computer), has_safe_lead(game)
+  proved require game.is_turn_of(:computer)
+  proved require is_out_of_reach(game.real_canvas(), game.history, :computer)
   claim succeeds and result
 
   start = game
@@ -61,17 +58,17 @@ fn answer_keeps_on_course(start: Game, edit game: Game, line: Str, has_color: Bo
   _ = answer(edit game, line, has_color)
 }
 
-// The computer has won, or it still has its safe lead, and each round has used up a shape.
+// The computer has won, or its lead is still out of reach, and each round has used up a shape.
 spec fn is_on_course(start: Game, game: Game) -> Bool {
   move_count = game.history.turns.size - start.history.turns.size
   used = start.real_canvas().pourable_count() - game.real_canvas().pourable_count()
-  if game.history.is_over() {
-    game.history.leader() == :computer
-  } else if game.history.next_side() is :computer {
-    has_safe_lead(game) and move_count <= 2 * used
-  } else {
-    has_safe_lead(game) and move_count <= 2 * used + 1 and game.history.ends_in_pass()
-  }
+  if game.history.is_over() { return game.history.leader() == :computer }
+  is_out_of_reach(game.real_canvas(), game.history, :computer)
+    and if game.history.next_side() is :computer {
+      move_count <= 2 * used
+    } else {
+      move_count <= 2 * used + 1 and game.history.ends_in_pass()
+    }
 }
 
 proof fn stays_on_course(start: Game, game: Game, move: Move) {
