@@ -7,6 +7,15 @@ import ./limits
 import ./stroke { Stroke }
 import ./suspicion { Suspicion, weak_spots }
 
+// It bluffs this many times as often as it expects to be called, since a trap only pays when it's
+// poured. From the starting rate of a third, that makes just over half of its strokes bluffs, so
+// that pouring into every one of them loses points.
+const bluffs_per_call = 1.7
+
+// Some strokes stay solid even against a player who always pours, or it would cost that player
+// nothing to stop.
+const max_bluff_rate = 0.9
+
 fn free_neighbor(free: Mask, pixel: Pixel, across: Int, down: Int) -> Pixel? {
   next = try grid.pixel_at(column_of(pixel) + across, row_of(pixel) + down)
   if free[next] { next } else { none }
@@ -121,7 +130,10 @@ pub fn best_sketch(view: View, suspicion: Suspicion, edit rng: random.Rng) -> Sk
   if view.history.strokes_left(view.side) <= 0 { return none }
   call = call_rate(view)
   has_gap = view.canvas.gaps_left(view.side) > 0
-  odds = Odds { call, bluff: if has_gap { min(1.7 * call, 0.9) } else { 0.0 } }
+  odds = Odds {
+    call,
+    bluff: if has_gap { min(bluffs_per_call * call, max_bluff_rate) } else { 0.0 },
+  }
 
   // A little noise varies the play. The stroke is chosen before the bluff, so that its place can't
   // give the bluff away.

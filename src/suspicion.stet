@@ -14,6 +14,10 @@ const sample_count = 400
 // How often a stroke is expected to have a gap, before any other evidence.
 const usual_bluff_rate = 0.55
 
+// A stroke whose gap has been found is this many times less likely to have another. Gaps are
+// scarce, and one is usually enough to spoil a shape, but the rules allow several.
+const second_gap_rarity = 4.0
+
 // How often a player leaves a shape for another turn, though none of their own gaps spoils it.
 // That's rare if they know that it holds, and common if it might have one of the viewer's gaps.
 const leaves_sure_shape = 0.3
@@ -91,7 +95,7 @@ fn suspects(view: View) -> List<(Pixel, F64)> {
   var found = List<(Pixel, F64)>()
   for drawn in strokes {
     has_known_gap = drawn.pixels.any(pixel => seen.ground[pixel] is :gap(_))
-    stroke_chance = if has_known_gap { rate / 4.0 } else { rate }
+    stroke_chance = if has_known_gap { rate / second_gap_rarity } else { rate }
     chance = 1.0 - (1.0 - stroke_chance).pow(1.0 / F64(drawn.pixels.size))
     for pixel in drawn.pixels {
       if is_doubtful(seen, view.side, pixel) { found.push((pixel, chance)) }
