@@ -8,6 +8,8 @@ import ./history { History }
 import ./sketch { best_sketch }
 import ./suspicion { Suspicion, is_sure, weak_spots }
 
+part proofs/computer
+
 // How often it leaves its own solid shape for a turn, so that waiting doesn't always mean a gap.
 const slow_play_rate = 0.2
 
@@ -144,24 +146,4 @@ pub fn stated_chance(game: Game, at: Pixel, seed: u64) -> F64? {
   if is_sure(view, shape) { return none }
   var rng = rng_for(view.history, seed)
   Suspicion(view, edit rng).hold_chance(shape)
-}
-
-// Moving, adding or removing the player's undiscovered gaps never changes the computer's move.
-pub proof fn never_peeks(a: Game, b: Game, seed: u64) {
-  require differ_only_in_secrets(a, b, :computer)
-  claim if take_turn(a, seed) returns in_a and take_turn(b, seed) returns in_b {
-    identical(in_a, in_b)
-  }
-
-  game.views_keep_secrets(a, b, :computer)
-}
-
-// Nor does the chance that it states depend on either side's undiscovered gaps.
-pub proof fn states_no_secret(a: Game, b: Game, viewer: Side, at: Pixel, seed: u64) {
-  require differ_only_in_secrets(a, b, viewer)
-  claim if stated_chance(a, at, seed) returns in_a and stated_chance(b, at, seed) returns in_b {
-    identical(in_a, in_b)
-  }
-
-  game.views_keep_secrets(a, b, viewer)
 }

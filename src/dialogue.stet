@@ -11,7 +11,7 @@ import ./history { Turn }
 import ./refusal { Refusal }
 import ./report
 
-part proofs/dialogue, proofs/lead
+part proofs/dialogue_secrets, proofs/dialogue_lead
 
 fn play_and_tell(edit game: Game, move: Move) -> Text {
   turn = game.play(move)
@@ -88,7 +88,7 @@ pub fn computer_turn(edit game: Game, seed: u64) -> Text {
   claim game == (old game).after(computer.take_turn(old game, seed))
 
   // If it's ahead when the player passes, it takes the win.
-  // proofs/lead shows that it also wins once its lead is out of the player's reach.
+  // proofs/dialogue_lead shows that it also wins once its lead is out of the player's reach.
   claim if (old game).history.is_one_pass_from_winning(:computer) {
     game.history.is_over() and game.history.leader() == :computer
   }

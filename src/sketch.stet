@@ -7,6 +7,8 @@ import ./limits
 import ./stroke { Stroke }
 import ./suspicion { Suspicion, weak_spots }
 
+part proofs/sketch
+
 // It bluffs this many times as often as it expects to be called, since a trap only pays when it's
 // poured. From the starting rate of a third, that makes just over half of its strokes bluffs, so
 // that pouring into every one of them loses points.
@@ -147,10 +149,4 @@ pub fn best_sketch(view: View, suspicion: Suspicion, edit rng: random.Rng) -> Sk
   prove gaps.size <= 1
   proof uses_no_more_than_named(chosen.drawn, gaps)
   Sketch { move: :draw(chosen.drawn, gaps), worth: chosen.worth }
-}
-
-proof fn uses_no_more_than_named(drawn: Stroke, gaps: [Pixel]) {
-  claim drawn.pixels.count(pixel => gaps.has(pixel)) <= gaps.size
-
-  pigeonhole(drawn.pixels.filter(pixel => gaps.has(pixel)), pixel => pixel, gaps)
 }

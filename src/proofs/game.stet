@@ -1,5 +1,44 @@
-// Shows that no move gives away a gap that paint hasn't found.
+// Shows that a side's view is enough to play by, and that no view or move gives away a gap that
+// paint hasn't found.
 part of game
+
+// A side can tell from its own view whether the referee will accept a move.
+pub proof fn view_decides_legality(game: Game, move: Move) {
+  claim game.view(game.history.next_side()).allows(move) == game.allows(move)
+  claim game.view(game.history.next_side()).is_to_move() == not game.history.is_over()
+
+  canvas.looks_alike(game.canvas, game.history.next_side())
+}
+
+// The two games are the same, except for which dry pixels of the other side's strokes are gaps.
+pub spec fn differ_only_in_secrets(a: Game, b: Game, viewer: Side) -> Bool {
+  a.history == b.history and a.canvas.paint == b.canvas.paint and every pixel: Pixel {
+    a.canvas.ground[pixel] == b.canvas.ground[pixel]
+      or (is_hidden_from(a.canvas, pixel, viewer)
+        and b.canvas.ground[pixel] == :ink(viewer.other()))
+      or (is_hidden_from(b.canvas, pixel, viewer)
+        and a.canvas.ground[pixel] == :ink(viewer.other()))
+  }
+}
+
+// In one of the two games, paint has reached a gap that the other doesn't have.
+pub spec fn paint_tells_apart(a: Game, b: Game) -> Bool {
+  any pixel: Pixel {
+    (a.canvas.ground[pixel] is :gap(_)
+        and a.canvas.paint[pixel] is not none
+        and b.canvas.ground[pixel] is :ink(_))
+      or (b.canvas.ground[pixel] is :gap(_)
+        and b.canvas.paint[pixel] is not none
+        and a.canvas.ground[pixel] is :ink(_))
+  }
+}
+
+// Neither the viewer's view nor what both sides know depends on those secrets.
+pub proof fn views_keep_secrets(a: Game, b: Game, viewer: Side) {
+  require differ_only_in_secrets(a, b, viewer)
+  claim identical(a.view(viewer), b.view(viewer))
+  claim every side: Side { identical(a.shared_view(side), b.shared_view(side)) }
+}
 
 // The other side's undiscovered gaps decide neither whether a move is refused, nor why.
 pub proof fn refusals_keep_secrets(a: Game, b: Game, move: Move) {
