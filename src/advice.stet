@@ -2,7 +2,6 @@
 import ./canvas { Canvas }
 import ./cuts { Cut }
 import ./flood
-import ./game { View }
 import ./grid { Pixel, name_of }
 import ./limits { max_shape_size }
 import ./picture
@@ -10,6 +9,7 @@ import ./refusal { Refusal }
 import ./report { listed, region_name }
 import ./stroke { Stroke }
 import ./verdict { judge }
+import ./view { View }
 
 fn verdict_line(seen: Canvas, region: [Pixel]) -> Text {
   name = region_name(region)

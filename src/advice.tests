@@ -3,7 +3,8 @@
 import random
 import ./areas { Area }
 import ./dialogue
-import ./game { Game, Move }
+import ./game { Game }
+import ./move { Move }
 import ./screens { Screen }
 
 type Cell = blank | wall | own_gap | doubtful

@@ -1,8 +1,9 @@
 // Lets tests make random moves. They stay in a small area, so that they often meet.
 import random
 import ./canvas { Canvas }
-import ./game { Game, Move }
+import ./game { Game }
 import ./grid { Pixel }
+import ./move { Move }
 import ./stroke { Stroke }
 
 // A rectangle in the top left corner of the canvas.

@@ -1,6 +1,6 @@
 // Reads what the player types.
-import ./game { Move }
 import ./grid { Pixel }
+import ./move { Move }
 import ./stroke { Stroke }
 
 pub type Command =

@@ -1,12 +1,14 @@
 // The computer's turn: whether to pour, draw or pass.
 import random
 import ./canvas { Canvas, Side }
-import ./game { Game, Move, View, differ_only_in_secrets, view_decides_legality }
 import ./flood { flood }
+import ./game { Game, differ_only_in_secrets, view_decides_legality }
 import ./grid { Pixel }
 import ./history { History }
+import ./move { Move }
 import ./sketch { best_sketch }
 import ./suspicion { Suspicion, is_sure, weak_spots }
+import ./view { View }
 
 part proofs/computer
 

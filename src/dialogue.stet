@@ -5,9 +5,10 @@ import ./canvas { Canvas }
 import ./command { Typo }
 import ./computer { is_out_of_reach }
 import ./flood { connected }
-import ./game { Game, Move, differ_only_in_secrets, views_keep_secrets, view_decides_legality }
+import ./game { Game, differ_only_in_secrets, views_keep_secrets, view_decides_legality }
 import ./grid { Pixel }
 import ./history { Turn }
+import ./move { Move }
 import ./refusal { Refusal }
 import ./report
 

@@ -3,8 +3,9 @@
 import random
 import ./areas { Area }
 import ./computer
-import ./game { Game, Move }
+import ./game { Game }
 import ./grid
+import ./move { Move }
 import ./suspicion { is_sure }
 
 const panel = Area { width: 12, height: 6 }

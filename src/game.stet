@@ -4,12 +4,12 @@ import ./flood { connected }
 import ./grid { Pixel }
 import ./history { Event, History, Turn }
 import ./limits
+import ./move { Move, is_legal }
 import ./refusal { Refusal }
 import ./stroke { Stroke }
+import ./view { View }
 
 part proofs/game
-
-pub type Move = draw(Stroke, gaps: List<Pixel>) | pour(Pixel) | pass | resign
 
 pub type Game { canvas: Canvas, pub readonly history: History = History {} }
   claim every method {
@@ -31,18 +31,6 @@ pub fn Game.new(take canvas: Canvas) -> Game {
   }
 
   Game { canvas }
-}
-
-// Whether the rules let the side whose turn it is make this move.
-pub spec fn is_legal(canvas: Canvas, history: History, move: Move) -> Bool {
-  side = history.next_side()
-  not history.is_over() and match move {
-    :draw(drawn, gaps) => canvas.can_draw(drawn, gaps)
-      and history.strokes_left(side) > 0
-      and drawn.pixels.count(pixel => gaps.has(pixel)) <= canvas.gaps_left(side)
-    :pour(at) => canvas.can_pour(at)
-    :pass | :resign => true
-  }
 }
 
 // Makes a move for the side whose turn it is.
@@ -178,10 +166,6 @@ pub fn Game.after(self, move: Move) -> Game {
   next
 }
 
-// All that one side knows. The computer plays from its view, and the screen is drawn from the
-// player's.
-pub data View { side: Side, canvas: Canvas, history: History }
-
 pub fn Game.view(self, side: Side) -> View {
   View { side, canvas: @canvas.seen_by(side), history: @history }
 }
@@ -189,13 +173,6 @@ pub fn Game.view(self, side: Side) -> View {
 // Returns a side's view without its own secrets, which leaves what both sides know.
 pub fn Game.shared_view(self, side: Side) -> View {
   View { side, canvas: @canvas.seen_by(:player).seen_by(:computer), history: @history }
-}
-
-pub spec fn View.allows(self, move: Move) -> Bool { is_legal(@canvas, @history, move) }
-
-// It's this side's turn, in a game that has kept to the limit on gaps.
-pub spec fn View.is_to_move(self) -> Bool {
-  @history.next_side() == @side and not @history.is_over() and @canvas.gaps_left(@side) >= 0
 }
 
 pub spec fn Game.allows(self, move: Move) -> Bool { is_legal(@canvas, @history, move) }

@@ -1,7 +1,8 @@
 // Lets tests name pixels and strokes as a player would.
 import ./canvas { Canvas }
-import ./game { Game, Move }
+import ./game { Game }
 import ./grid { Pixel }
+import ./move { Move }
 import ./stroke { Stroke }
 
 pub fn pixel(name: Str) -> Pixel { grid.pixel_named(name) else panic("no such pixel") }

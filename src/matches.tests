@@ -2,11 +2,13 @@
 import random
 import ./canvas { Canvas, Side }
 import ./computer
-import ./game { Game, Move, View }
+import ./game { Game }
 import ./grid
+import ./move { Move }
 import ./sketch { best_sketch }
 import ./stroke { Stroke }
 import ./suspicion { Suspicion, weak_spots }
+import ./view { View }
 
 table Habit        | bluffs: Bool | calls: Bool {
   honest_and_timid | false        | false

@@ -4,7 +4,8 @@ import random
 import ./areas { corner }
 import ./canvas { Canvas }
 import ./dialogue
-import ./game { Game, Move }
+import ./game { Game }
+import ./move { Move }
 import ./report
 import ./screens { Screen }
 import ./stroke { Stroke }

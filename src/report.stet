@@ -1,10 +1,10 @@
 // What's said to the player about the game. Until the end, it's all made from the player's view.
 import ./canvas { Canvas, Pour, Side }
-import ./game { View }
 import ./grid { Pixel, name_of }
 import ./history { History, Turn }
 import ./limits { gaps_per_side, max_shape_size, max_stroke_size, strokes_per_side }
 import ./picture
+import ./view { View }
 
 pub fn help() -> Text {
   """

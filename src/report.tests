@@ -1,5 +1,5 @@
-import ./game { Move }
 import ./helpers { draw, game_after, pour }
+import ./move { Move }
 import ./screens { Screen }
 
 fn last_told(moves: [Move]) -> Text {

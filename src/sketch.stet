@@ -1,11 +1,12 @@
 // Chooses the computer's next stroke, and whether to bluff with it.
 import random
 import ./flood { regions }
-import ./game { Move, View }
 import ./grid { Mask, Pixel, column_of, pixel_count, row_of }
 import ./limits
+import ./move { Move }
 import ./stroke { Stroke }
 import ./suspicion { Suspicion, weak_spots }
+import ./view { View }
 
 part proofs/sketch
 

@@ -4,10 +4,10 @@ import random
 import ./canvas { Canvas, holds }
 import ./doubt { always_holds, could_be, is_doubtful }
 import ./flood { connected, flood, regions }
-import ./game { View }
 import ./grid { Mask, Pixel, pixel_count }
 import ./limits
 import ./stroke { Stroke }
+import ./view { View }
 
 const sample_count = 400
 

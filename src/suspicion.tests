@@ -1,5 +1,5 @@
-import ./game { Move }
 import ./helpers { draw, game_after, pixel, pixels, pour }
+import ./move { Move }
 
 fn suspicion_after(moves: [Move]) -> Suspicion {
   var rng = random.new(1)

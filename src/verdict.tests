@@ -1,5 +1,5 @@
-import ./game { Move }
 import ./helpers { draw, game_after, pixel, pixels, pour }
+import ./move { Move }
 
 fn corner_verdict(moves: [Move]) -> Verdict {
   seen = game_after(moves).view(:player).canvas
