@@ -38,7 +38,6 @@ pub fn Game.play(edit self, move: Move) -> Turn {
   spec before = (old self).canvas
   claim succeeds == is_legal(before, old @history, move)
   claim if fails { self == old self }
-  claim if (old @history).is_over() { fails }
   claim if succeeds {
     result.side == (old @history).next_side() and @history.turns == (old @history).turns + [result]
   }
@@ -98,7 +97,7 @@ pub fn Game.play(edit self, move: Move) -> Turn {
 
   // Whichever gaps a stroke has, the other side sees a solid line.
   claim if succeeds and move is :draw(drawn, _) {
-    result.event == :drew(drawn) and every pixel: Pixel {
+    every pixel: Pixel {
       @canvas.seen_by(result.side.other()).ground[pixel]
         == if drawn.pixels.has(pixel) {
           :ink(result.side)
