@@ -4,6 +4,7 @@ import ./grid { Pixel, name_of }
 import ./history { History, Turn }
 import ./limits { gaps_per_side, max_shape_size, max_stroke_size, strokes_per_side }
 import ./picture
+import ./stroke { Stroke }
 import ./view { View }
 
 pub fn help() -> Text {
@@ -51,11 +52,16 @@ fn outcome(pour: Pour, canvas: Canvas) -> Text {
   }
 }
 
+// Begins a sentence, as in "You draw a5 to e1".
+fn who_drew(side: Side, drawn: Stroke) -> Text {
+  "{if side is :player { "You draw" } else { "The computer draws" }} {drawn.name()}"
+}
+
 // Tells of a turn that has already been played on `canvas`.
 pub fn narrate(turn: Turn, canvas: Canvas) -> Text {
   is_player = turn.side is :player
   match turn.event {
-    :drew(drawn) => "{if is_player { "You draw" } else { "The computer draws" }} {drawn.name()}."
+    :drew(drawn) => "{who_drew(turn.side, drawn)}."
     :poured(pour) => {
       opening = if is_player { "You pour" } else { "The computer pours" }
       "{opening} at {name_of(pour.at)}. {outcome(pour, canvas)}"
@@ -76,11 +82,15 @@ fn recap(turn: Turn, seen: Canvas) -> Text {
     )
   }
 
-  told = narrate(turn, seen)
-  :drew(drawn) = turn.event else return told
+  :drew(drawn) = turn.event else return narrate(turn, seen)
   gaps = drawn.pixels.filter(pixel => seen.ground[pixel] is :gap(_))
-  if gaps.is_empty() { return told }
-  "{told.trim_suffix(".")}, with {if gaps.size == 1 { "a gap" } else { "gaps" }} at {listed(gaps)}."
+  with_gaps = match gaps.size {
+    0 => ""
+    1 => ", with a gap at {listed(gaps)}"
+    else => ", with gaps at {listed(gaps)}"
+  }
+
+  "{who_drew(turn.side, drawn)}{with_gaps}."
 }
 
 // Lists the game so far, oldest move first.
