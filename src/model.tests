@@ -125,7 +125,7 @@ fn Model.gap_list(self, cell: Str) -> Text {
 // Returns what follows the final picture.
 fn Model.summary(self) -> List<Text> {
   [yours, its] = @scores
-  verdict = if @has_resigned {
+  who_won = if @has_resigned {
     "You resigned, so the computer wins."
   } else if yours > its {
     "You win!"
@@ -138,7 +138,7 @@ fn Model.summary(self) -> List<Text> {
   @told_pours + [
     "Your gaps: {@gap_list("><")}.",
     "Its gaps: {@gap_list("()")}.",
-    "Final score: you {yours}, computer {its}. {verdict}",
+    "Final score: you {yours}, computer {its}. {who_won}",
   ]
 }
 

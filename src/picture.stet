@@ -2,6 +2,9 @@
 import ./canvas { Canvas, Ground, Paint }
 import ./grid { Pixel, height, width }
 
+// The rows have a line of column letters above them, and another below.
+pub const line_count = height + 2
+
 // `style` holds the parameters of a terminal's color code.
 table Look       | glyph: Str | style: Str {
   blank          | " ."       | "90"
@@ -63,7 +66,7 @@ pub spec fn glyph_for(ground: Ground, paint: Paint?) -> [u8] {
 
 // Each pixel is in its place, below the line of letters and after its row's number.
 pub spec fn shows(lines: [Text], canvas: Canvas) -> Bool {
-  lines.size == height + 2 and every pixel: Pixel {
+  lines.size == line_count and every pixel: Pixel {
     appears_at(
       lines[1 + pixel / width],
       glyph_for(canvas.ground[pixel], canvas.paint[pixel]),
@@ -100,7 +103,7 @@ fn row_line(row: Int, looks: [Look], has_shapes: Bool, has_color: Bool) -> Text 
 
 // Marks the pixels of `shapes`, which are those on offer.
 pub fn render(canvas: Canvas, shapes: [List<Pixel>], has_color: Bool) -> List<Text> {
-  claim result.size == height + 2
+  claim result.size == line_count
   claim if shapes.is_empty() and not has_color { shows(result, canvas) }
 
   var looks = List.filled_by(grid.pixel_count, at => look_of(canvas.ground[at], canvas.paint[at]))

@@ -127,25 +127,25 @@ pub fn position(view: View, has_color: Bool) -> Text {
   lines.join("\n")
 }
 
-fn hole_name(canvas: Canvas, pixel: Pixel) -> Text {
+fn gap_name(canvas: Canvas, pixel: Pixel) -> Text {
   claim result
     == name_of(pixel) + if canvas.paint[pixel] is none { " (hidden)" } else { " (found)" }
 
   "{name_of(pixel)} ({if canvas.paint[pixel] is none { "hidden" } else { "found" }})"
 }
 
-fn holes(canvas: Canvas, side: Side) -> Text {
+fn gap_list(canvas: Canvas, side: Side) -> Text {
   claim every pixel: Pixel {
-    if canvas.ground[pixel] == :gap(side) { result.contains(hole_name(canvas, pixel)) }
+    if canvas.ground[pixel] == :gap(side) { result.contains(gap_name(canvas, pixel)) }
   }
 
   var names = List<Text>()
   for pixel, ground in canvas.ground {
     invariant every done in 0..pixel {
-      if canvas.ground[done] == :gap(side) { names.has(hole_name(canvas, done)) }
+      if canvas.ground[done] == :gap(side) { names.has(gap_name(canvas, done)) }
     }
 
-    if ground == :gap(side) { names.push(hole_name(canvas, pixel)) }
+    if ground == :gap(side) { names.push(gap_name(canvas, pixel)) }
   }
 
   opening = if side is :player { "Your gaps: " } else { "Its gaps: " }
@@ -156,13 +156,21 @@ fn holes(canvas: Canvas, side: Side) -> Text {
 // Shows the real canvas, with every pour and every gap.
 pub fn ending(canvas: Canvas, history: History, has_color: Bool) -> List<Text> {
   spec pours = history.turns.filter(turn => turn.event is :poured(_))
-  spec after_picture = 1 + grid.height + 2
-  claim result.size == after_picture + pours.size + 3
-  claim if not has_color { picture.shows(result[1..after_picture], canvas) }
-  claim every at, turn in pours { result[after_picture + at] == narrate(turn, canvas) }
+
+  // Each part starts where the last one ends, and the title is line 0.
+  spec picture_at = 1
+  spec pours_at = picture_at + picture.line_count
+  spec your_gaps_at = pours_at + pours.size
+  spec its_gaps_at = your_gaps_at + 1
+  spec score_at = its_gaps_at + 1
+  claim result.size == score_at + 1
+  claim if not has_color { picture.shows(result[picture_at..pours_at], canvas) }
+  claim every at, turn in pours { result[pours_at + at] == narrate(turn, canvas) }
   claim every pixel: Pixel {
     if canvas.ground[pixel] is :gap(side) {
-      result[result.size - if side is :player { 3 } else { 2 }].contains(hole_name(canvas, pixel))
+      result[if side is :player { your_gaps_at } else { its_gaps_at }].contains(
+        gap_name(canvas, pixel)
+      )
     }
   }
 
@@ -171,15 +179,15 @@ pub fn ending(canvas: Canvas, history: History, has_color: Bool) -> List<Text> {
   lines.append(
     history.turns.filter(turn => turn.event is :poured(_)).map(turn => narrate(turn, canvas))
   )
-  lines.push(holes(canvas, :player))
-  lines.push(holes(canvas, :computer))
-  verdict = match history.leader() {
+  lines.push(gap_list(canvas, :player))
+  lines.push(gap_list(canvas, :computer))
+  who_won = match history.leader() {
     some(:player) => "You win!"
     some(:computer) if history.ends_in_resignation() => "You resigned, so the computer wins."
     some(:computer) => "The computer wins."
     none => "It's a tie."
   }
 
-  lines.push("Final score: {scores(history)}. {verdict}")
+  lines.push("Final score: {scores(history)}. {who_won}")
   lines
 }

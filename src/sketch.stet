@@ -25,7 +25,7 @@ fn free_neighbor(free: Mask, pixel: Pixel, across: Int, down: Int) -> Pixel? {
 }
 
 // Returns the strokes that run from one line or edge to another.
-fn cuts(free: Mask) -> List<Stroke> {
+fn spanning_strokes(free: Mask) -> List<Stroke> {
   claim every drawn in result, pixel in drawn.pixels { free[pixel] }
 
   var found = List<Stroke>()
@@ -141,7 +141,7 @@ pub fn best_sketch(view: View, suspicion: Suspicion, edit rng: random.Rng) -> Sk
   // A little noise varies the play. The stroke is chosen before the bluff, so that its place can't
   // give the bluff away.
   free = view.canvas.free_pixels()
-  plans = cuts(free).map(drawn => plan(view, suspicion, odds, free, drawn))
+  plans = spanning_strokes(free).map(drawn => plan(view, suspicion, odds, free, drawn))
   ranks = plans.map(each => each.worth * (0.6 + 0.4 * rng.float()))
   chosen = plans[try ranks.find_max_by(rank => rank)]
   var gaps = List<Pixel>()

@@ -17,8 +17,8 @@ fn bluff_count(game: Game) -> Int {
   count
 }
 
-test "a cut goes from one line or edge to another" {
-  found = cuts(game_after([draw("e1 e4")]).view(:computer).canvas.free_pixels())
+test "a spanning stroke goes from one line or edge to another" {
+  found = spanning_strokes(game_after([draw("e1 e4")]).view(:computer).canvas.free_pixels())
   expect found.has(line("u1 z6")) and found.has(line("a2 d2"))
   expect not found.has(line("a2 c2")) and not found.has(line("a5 f5"))
 }
