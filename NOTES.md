@@ -17,16 +17,14 @@ None.
 11. The final picture shows every fill and every gap.
 
 ## Other rules that a player would notice
-- The canvas is 26 by 13. Its six panels vary with the seed, and their frame has no gaps.
 - A stroke may be one pixel. It can't cover another stroke, a gap, the frame or paint, so a gap can't be patched, only fenced off.
 - A gap is discovered when paint reaches it. Paint that fills a gap and gets no further still holds, and the gap's pixel scores nothing.
 - My own gaps leak my own paint, and `pour` doesn't warn me. Scores can be negative, and equal scores are a tie.
 - After a pour that it wasn't sure of, the computer says what chance it gave it, rounded to a whole number from 1% to 99%, with "an" before 8, 11, 18 and 80 to 89.
 - It's sure of a shape that would hold even if every pixel that might be a hidden gap of mine were one. In deciding whether and what to say, it counts as ink any gap of its own that was hidden before the pour, or it would give them away.
 - The computer also passes when no stroke or pour looks worth it, even if it's behind. It takes a long shot only after my pass.
-- It leaves a solid shape of its own for a turn only one time in five.
 - A new game's seed is below a million, so that it's easy to type again.
-- The end of the input resigns, as `quit` does. The final score is then followed by "You resigned, so the computer wins."
+- The end of the input resigns, as `quit` does. After either, the final score is followed by "You resigned, so the computer wins."
 - Commands ignore case, and an empty line is `look`. With more words after it, `moves` is an unknown command.
 - A shape or region is named by its first pixel. Verdicts, lists of pixels and a cut's two ends go in reading order: by row, then by column. A list names each pixel once.
 - `try` is refused as `draw` is, and `check b2` as `pour b2` is. With no strokes left `cuts` is refused as `draw` is, and otherwise `cuts b2` is refused if b2 is inked, frame or painted.
