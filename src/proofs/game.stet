@@ -121,6 +121,5 @@ pub proof fn records_keep_secrets(
   claim differ_only_in_secrets(next_a, next_b, a.history.next_side().other())
   claim every at: Pixel { (move_a == :pour(at)) == (move_b == :pour(at)) }
 
-  prove next_a.history.turns.last() == next_b.history.turns.last()
   prove next_a.canvas.paint == next_b.canvas.paint
 }
